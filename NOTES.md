@@ -1,0 +1,23 @@
+# Notes
+
+## Open questions about the spec
+1. **What is "leftover demand"?** It's taken at its word: the lots that buyers want at a price and
+   don't get. Less is better. Unsold supply doesn't count, so a shortage can push the price up from
+   last week's, but a glut doesn't push it down. Many exchanges count both sides instead.
+2. **What is "priority, size and time"?** Orders have no rank in the spec, so priority is the
+   better limit. Size is taken to mean shares in proportion to quantity, not largest first, and
+   time settles ties for an odd lot.
+3. **In what order are orders removed?** The spec asks for a stated order and gives none. It's one
+   at a time, the largest minimum first, and the latest of equal minimums. The largest is the
+   hardest to meet, and its lots may be enough for the others.
+4. **What if there's no price from last week?** Then the middle of the tied prices is taken,
+   rounded down to a cent.
+
+## Rules that must always hold
+1. The lots bought equal the lots sold.
+2. Nobody trades at a price worse than their limit.
+3. Nobody trades less than their minimum, or more than they asked for.
+4. Among the orders that remain, better prices fill completely before worse ones get anything.
+5. No other price would trade more among the orders that remain. Ties go to the least leftover
+   demand, and then to the price closest to last week's.
+6. No order is lost or counted twice, and one is only removed for a share below its minimum.
