@@ -1,0 +1,28 @@
+// What buyers and sellers submit.
+
+pub type Money = Decimal(2)
+pub type Price = Money where it >= 0, "can't be negative"
+pub type Lots = Int where it >= 0
+pub type Quantity = Int where it >= 1, "must be at least 1"
+pub type Id = Text where not it.is_blank(), "can't be blank"
+pub type Side = buy | sell
+
+// A sealed order. Its limit is the most that a buyer will pay for one lot, or the least that a
+// seller will take. Its minimum is the smallest fill that it accepts, apart from none at all.
+pub data Order { id: Id, side: Side, quantity: Quantity, limit: Price, minimum: Quantity = 1 }
+  where minimum <= quantity, "the minimum is above the quantity"
+
+pub fn Order.accepts(self, price: Price) -> Bool {
+  match @side {
+    :buy => price <= @limit
+    :sell => price >= @limit
+  }
+}
+
+// Orders on one side are served from the lowest rank up: the highest bid or the lowest ask first.
+pub fn Order.rank(self) -> Int {
+  match @side {
+    :buy => -@limit.units
+    :sell => @limit.units
+  }
+}

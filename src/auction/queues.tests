@@ -1,0 +1,27 @@
+import ./samples { buy, queue, sell }
+
+test "each side is served by best limit, and then by time" {
+  orders = [
+    buy("a", 1, 5),
+    sell("b", 1, 5),
+    buy("c", 1, 6),
+    sell("d", 1, 4),
+    buy("e", 1, 5),
+    sell("f", 1, 5),
+  ]
+
+  expect queue(:buy, orders).orders.map(order => order.id) == ["c", "a", "e"]
+  expect queue(:sell, orders).orders.map(order => order.id) == ["d", "b", "f"]
+}
+
+test "the last order served is the one that holds the last lot" {
+  buys = queue(:buy, [buy("a", 2, 9), buy("b", 3, 8)])
+  expect buys.last_served(each(1, 2)) == 0
+  expect buys.last_served(each(3, 5)) == 1
+}
+
+test "a side whose lots can't be added up is refused" {
+  most = Int.max_value()
+  expect Queue.of(:buy, [buy("a", most - 1, 1), buy("b", 1, 1), sell("c", 1, 1)]) is not none
+  expect Queue.of(:buy, [buy("a", most, 1), buy("b", 1, 1)]) is none
+}
