@@ -1,0 +1,29 @@
+// Shares out the lots that trade among one side's orders.
+import ./orders { Lots, Order, Quantity }
+import ./queues { Queue }
+
+// std only splits a Decimal, so this is a count of lots in that form.
+type WholeLots = Decimal(0)
+
+// Returns the lots for each order in the queue. Minimums play no part here.
+pub fn ration(queue: Queue, volume: Quantity) -> List<Lots> {
+  orders = queue.orders
+
+  // The lots run out among the orders in start..end, which all have the same limit.
+  margin = orders[queue.last_served(volume)].rank()
+  start = orders.partition_point(order => order.rank() < margin)
+  end = orders.partition_point(order => order.rank() <= margin)
+
+  var shares: List<Lots> = orders[..start].map(order => Lots(order.quantity))
+  shares.append(share_by_size(orders[start..end], volume - shares.sum()))
+  shares.grow_to(orders.size, 0)
+  shares
+}
+
+// Shares lots in proportion to quantity, rounding down. The odd lots go to the orders that lost the
+// most by rounding, and to the earlier of two that lost the same.
+fn share_by_size(orders: [Order], lots: Lots) -> List<Lots> {
+  shares = WholeLots.units(lots).split_by_weights(orders.map(order => Int(order.quantity)))
+    else panic("there's an order to share among")
+  shares.map(share => Lots(share.units))
+}
