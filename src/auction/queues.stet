@@ -12,6 +12,8 @@ pub fn Queue.of(side: Side, submitted: [Order]) -> Queue? {
   Queue { side, orders }
 }
 
+pub fn Queue.remove(edit self, at: Size) -> Order { @orders.remove(at) }
+
 // Returns the position of the last order that gets anything when `volume` lots go down the queue.
 pub fn Queue.last_served(self, volume: Quantity) -> Size {
   var left: Lots = volume

@@ -1,0 +1,87 @@
+// The library's entry point, which clears a sealed auction at one price.
+import ./orders { Id, Lots, Order, Price, Side }
+import ./pricing { Trade, best_trade }
+import ./queues { Queue }
+import ./rationing { ration }
+
+// `buys` and `sells` have every order that remains, even one that gets no lots, with the best limit
+// first. `removals` has the rest, in the order that they were removed.
+pub data Outcome { trade: Trade?, buys: List<Fill>, sells: List<Fill>, removals: List<Removal> }
+
+pub data Fill { order: Order, lots: Lots }
+
+// The price that was being tried when an order was removed, and the share that it would have had.
+pub data Removal { order: Order, price: Price, offered: Lots }
+
+pub type Refusal = duplicate_id(Id) | too_many_lots(Side)
+
+Refusal is Shown {
+  fn text(self) -> Text {
+    match self {
+      :duplicate_id(id) => "more than one order has the id {id}"
+      :too_many_lots(side) => {
+        "the {side.name} orders add up to more than {Int.max_value().with_commas()} lots"
+      }
+    }
+  }
+}
+
+// Clears the auction. List the orders as they were submitted, with the earliest first.
+pub fn clear(orders: [Order], last_price: Price?) -> Outcome fails Refusal {
+  if repeated_id(orders) is some(id) { fail :duplicate_id(id) }
+  buys = Queue.of(:buy, orders) else fail :too_many_lots(:buy)
+  sells = Queue.of(:sell, orders) else fail :too_many_lots(:sell)
+  settle(buys, sells, last_price)
+}
+
+fn repeated_id(orders: [Order]) -> Id? {
+  var seen = Set<Str>()
+  for order in orders {
+    if seen.has(order.id) { return order.id }
+    seen.add(order.id)
+  }
+
+  none
+}
+
+// Prices and rations again after each removal, until every minimum is met or nothing trades.
+fn settle(take buys: Queue, take sells: Queue, last_price: Price?) -> Outcome {
+  var removals = List<Removal>()
+  while best_trade(buys, sells, last_price) is some(trade) {
+    bought = ration(buys, trade.volume)
+    sold = ration(sells, trade.volume)
+
+    // Only the crowded side has partial fills, so it doesn't matter which side is looked at first.
+    if next_to_remove(buys.orders, bought) is some(at) {
+      removals.push(Removal { order: buys.remove(at), price: trade.price, offered: bought[at] })
+    } else if next_to_remove(sells.orders, sold) is some(at) {
+      removals.push(Removal { order: sells.remove(at), price: trade.price, offered: sold[at] })
+    } else {
+      return Outcome { trade, buys: filled(buys, bought), sells: filled(sells, sold), removals }
+    }
+  }
+
+  Outcome { trade: none, buys: unfilled(buys), sells: unfilled(sells), removals }
+}
+
+// An order that gets nothing isn't short, since it doesn't trade. It stays for the next try.
+fn is_short(order: Order, lots: Lots) -> Bool { 0 < lots < order.minimum }
+
+// Finds the short order with the largest minimum, or the latest of those that tie. Short orders all
+// have the same limit, so their positions in the queue go by time.
+fn next_to_remove(orders: [Order], shares: [Lots]) -> Size? {
+  var chosen: Size? = none
+  for at, order in orders {
+    if not is_short(order, shares[at]) { continue }
+    if chosen is some(earlier) and orders[earlier].minimum > order.minimum { continue }
+    chosen = at
+  }
+
+  chosen
+}
+
+fn filled(queue: Queue, shares: [Lots]) -> List<Fill> {
+  List.filled_by(shares.size, at => Fill { order: queue.orders[at], lots: shares[at] })
+}
+
+fn unfilled(queue: Queue) -> List<Fill> { queue.orders.map(order => Fill { order, lots: 0 }) }

@@ -1,0 +1,73 @@
+import ./samples { buy, sell }
+
+// Sums up an outcome as in "5 at 4.00: a 5, b 0, s 5; removed c 2".
+fn summary(orders: [Order], last_price: Price? = none) -> Text {
+  outcome = clear(orders, last_price)
+  headline = if outcome.trade is some(trade) { "{trade.volume} at {trade.price}" } else { "none" }
+  fills = (outcome.buys + outcome.sells).map(fill => "{fill.order.id} {fill.lots}")
+  removals = outcome.removals.map(removal => "; removed {removal.order.id} {removal.offered}")
+  "{headline}: {fills.join(", ")}{removals.join("")}"
+}
+
+test "every order is listed, even if nothing trades" {
+  expect summary([]) == "none: "
+  expect summary([sell("s", 5, 6), buy("a", 5, 4)]) == "none: a 0, s 0"
+}
+
+test "a share that just meets its minimum stands" {
+  expect summary([buy("a", 9, 4, minimum: 5), sell("s", 5, 4)]) == "5 at 4.00: a 5, s 5"
+}
+
+test "a removal can leave nothing to trade" {
+  expect summary([buy("a", 9, 4, minimum: 6), sell("s", 5, 4)]) == "none: s 0; removed a 5"
+  expect summary([buy("a", 5, 4), sell("s", 9, 4, minimum: 6)]) == "none: a 0; removed s 5"
+}
+
+test "an order that gets nothing isn't removed for its minimum" {
+  orders = [buy("a", 5, 5), buy("b", 9, 4, minimum: 9), sell("s", 5, 4)]
+  expect summary(orders, 5) == "5 at 5.00: a 5, b 0, s 5"
+}
+
+test "the largest minimum is removed first, which can save a smaller one" {
+  orders = [buy("a", 90, 4, minimum: 50), buy("b", 10, 4, minimum: 5), sell("s", 10, 4)]
+  expect summary(orders) == "10 at 4.00: b 10, s 10; removed a 9"
+}
+
+test "of equal minimums, the latest is removed first" {
+  orders = [
+    sell("s", 6, 4, minimum: 6),
+    sell("t", 6, 4, minimum: 6),
+    sell("u", 6, 4, minimum: 6),
+    buy("a", 6, 4),
+  ]
+
+  expect summary(orders) == "6 at 4.00: a 6, s 6; removed u 2; removed t 3"
+}
+
+test "the price is chosen again after a removal, and the crowded side can change" {
+  orders = [
+    buy("a", 20, 9, minimum: 20),
+    buy("b", 4, 7),
+    sell("s", 10, 5, minimum: 5),
+    sell("t", 5, 6),
+  ]
+
+  expect summary(orders, 1) == "4 at 6.00: b 4, t 4; removed a 15; removed s 4"
+  expect clear(orders, 1).removals.map(removal => removal.price) == [7.01, 5]
+}
+
+test "an order that was removed doesn't come back" {
+  orders = [buy("a", 8, 4, minimum: 8), buy("b", 20, 4, minimum: 7), sell("s", 8, 4)]
+  expect summary(orders) == "8 at 4.00: b 8, s 8; removed a 2"
+}
+
+test "two orders can't have one id, even on different sides" {
+  expect clear([buy("a", 1, 1), buy("b", 1, 1), sell("a", 1, 1)], none) fails :duplicate_id("a")
+}
+
+test "a side with more lots than can be counted is refused" {
+  most = Int.max_value()
+  expect clear([buy("a", most, 1), buy("b", 1, 1)], none) fails :too_many_lots(:buy)
+  expect clear([sell("s", most, 1), sell("t", 1, 1)], none) fails :too_many_lots(:sell)
+  expect summary([buy("a", most, 1), sell("s", most, 1)]) == "{most} at 1.00: a {most}, s {most}"
+}
