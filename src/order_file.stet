@@ -1,0 +1,59 @@
+// Reads orders from CSV, with one row for each in the order that they were submitted.
+import csv
+import ./auction/orders { Id, Order, Price, Quantity, Side }
+
+data Row { id: Id, side: Side, quantity: Quantity, limit: Price, minimum: Quantity? }
+
+Row is csv.Csv
+
+const optional_column = "minimum"
+
+pub type Problem = missing_column(Text) | unknown_column(Text) | minimum_above_quantity(line: Int)
+
+Problem is Shown {
+  fn text(self) -> Text {
+    match self {
+      :missing_column(name) => "the header has no column \"{name}\""
+      :unknown_column(name) => {
+        "unknown column \"{name}\" (the columns are {csv.column_names<Row>().join(", ")})"
+      }
+      :minimum_above_quantity(line) => "minimum: can't be above the quantity, on line {line}"
+    }
+  }
+}
+
+pub fn parse(text: Str) -> List<Order> {
+  var reader = csv.named_reader(text, ',')
+  reader.rename_columns(name => name.trim().lower_ascii())
+  check_header(reader.names)
+
+  options = csv.RecordOptions { allow_missing: [optional_column], trim_cells: true }
+  var orders = List<Order>()
+  while reader.next() {
+    if reader.row.all(cell => cell.is_blank()) { continue }  // Spreadsheets save these.
+    row = reader.decode<Row>(options)
+    minimum = row.minimum else 1
+    if minimum > row.quantity { fail Problem.minimum_above_quantity(reader.line) }
+    orders.push(Order {
+      id: row.id,
+      side: row.side,
+      quantity: row.quantity,
+      limit: row.limit,
+      minimum,
+    })
+  }
+
+  orders
+}
+
+// If other columns were skipped, a misspelled heading would silently drop everybody's minimum.
+fn check_header(names: [Text]) {
+  known = csv.column_names<Row>()
+  for name in names {
+    if not known.has(name) { fail Problem.unknown_column(name) }
+  }
+
+  for name in known {
+    if name != optional_column and not names.has(name) { fail Problem.missing_column(name) }
+  }
+}

@@ -1,0 +1,42 @@
+import ./auction/samples { buy, sell }
+
+const header = "id,side,quantity,limit,minimum\n"
+
+fn complaint(text: Str) -> Text {
+  _ = parse(text) catch e { return "{e}" }
+  "accepted"
+}
+
+test "each row is an order, and a blank minimum accepts any fill" {
+  expect parse(header).is_empty()
+  expect parse("{header}a,buy,5,1.5,2\n\"B, Ltd\",sell,3,0,\n")
+    == [buy("a", 5, 1.50, minimum: 2), sell("B, Ltd", 3, 0)]
+}
+
+test "a spreadsheet's file is read, with its columns in any order and no minimums" {
+  expect parse("\u{feff}Limit, ID ,Side,Quantity\r\n2, a , buy ,5\r\n,,,\r\n") == [buy("a", 5, 2)]
+}
+
+test "a bad header is refused" {
+  expect complaint("") == `the header has no column "id"`
+  expect complaint("id,side,quantity\n") == `the header has no column "limit"`
+  expect complaint("id,side,quantity,limit,minimun\n")
+    == `unknown column "minimun" (the columns are id, side, quantity, limit, minimum)`
+}
+
+table BadRow     | cells: Str       | message: Str {
+  blank_id       | " ,buy,5,1,"     | "id: can't be blank"
+  unknown_side   | "b,bid,5,1,"     | "side: must be one of the allowed values (buy, sell)"
+  no_lots        | "b,buy,0,1,"     | "quantity: must be at least 1"
+  part_of_a_lot  | "b,buy,1.5,1,"   | "quantity: must be a whole number"
+  negative_limit | "b,buy,5,-1,"    | "limit: can't be negative"
+  part_of_a_cent | "b,buy,5,1.005," | "limit: must be a number with at most 2 decimal places"
+  zero_minimum   | "b,buy,5,1,0"    | "minimum: must be at least 1"
+  high_minimum   | "b,buy,5,1,6"    | "minimum: can't be above the quantity"
+  short          | "b,buy,5,1"      | "a row has a different number of cells than the header"
+}
+
+test "a bad row is refused, with its line" {
+  row = each(BadRow.all)
+  expect complaint("{header}a,buy,5,1,\n{row.cells}\n") == "{row.message}, on line 3"
+}
