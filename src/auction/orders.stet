@@ -12,17 +12,33 @@ pub type Side = buy | sell
 pub data Order { id: Id, side: Side, quantity: Quantity, limit: Price, minimum: Quantity = 1 }
   where minimum <= quantity, "the minimum is above the quantity"
 
-pub fn Order.accepts(self, price: Price) -> Bool {
-  match @side {
-    :buy => price <= @limit
-    :sell => price >= @limit
-  }
-}
-
 // Orders on one side are served from the lowest rank up: the highest bid or the lowest ask first.
 pub fn Order.rank(self) -> Int {
   match @side {
     :buy => -@limit.units
     :sell => @limit.units
   }
+}
+
+// The rest are terms for claims.
+
+pub spec fn Order.accepts(self, price: Price) -> Bool {
+  match @side {
+    :buy => price <= @limit
+    :sell => price >= @limit
+  }
+}
+
+pub spec fn Order.beats(self, other: Order) -> Bool {
+  match @side {
+    :buy => @limit > other.limit
+    :sell => @limit < other.limit
+  }
+}
+
+pub spec fn total_lots(orders: [Order]) -> Int { orders.sum(order => order.quantity) }
+
+// The demand at a price, given the buys, or the supply, given the sells.
+pub spec fn willing_lots(orders: [Order], price: Price) -> Int {
+  orders.sum(order => if order.accepts(price) { order.quantity } else { 0 })
 }

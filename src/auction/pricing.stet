@@ -1,24 +1,75 @@
 // Chooses the one price at which everybody trades.
-import ./orders { Lots, Money, Price, Quantity }
-import ./queues { Queue }
+import ./orders { Lots, Money, Order, Price, Quantity, total_lots, willing_lots }
+import ./queues { Queue, unwilling_from, willing_through }
 
 // A price, and the number of lots that change hands at it.
 pub data Trade { price: Price, volume: Quantity }
 
 const cent: Money = 0.01
 
+// The lots that could change hands at a price.
+pub spec fn volume_at(buys: [Order], sells: [Order], price: Price) -> Int {
+  min(willing_lots(buys, price), willing_lots(sells, price))
+}
+
+// The lots that buyers want at a price, and wouldn't get.
+spec fn leftover_demand(buys: [Order], sells: [Order], price: Price) -> Int {
+  willing_lots(buys, price) - volume_at(buys, sells, price)
+}
+
+spec fn distance(price: Price, last_price: Price?) -> Int {
+  if last_price is some(last) { max(price.units - last.units, last.units - price.units) } else { 0 }
+}
+
+// Whether one price is better than another: by volume, then leftover demand, then closeness.
+spec fn is_better(a: Price, b: Price, buys: [Order], sells: [Order], last_price: Price?) -> Bool {
+  extra_volume = volume_at(buys, sells, a) - volume_at(buys, sells, b)
+  if extra_volume != 0 { return extra_volume > 0 }
+  extra_leftover = leftover_demand(buys, sells, a) - leftover_demand(buys, sells, b)
+  if extra_leftover != 0 { return extra_leftover < 0 }
+  distance(a, last_price) < distance(b, last_price)
+}
+
+// Whether a trade is all that its price allows, and no price is better. To have none is only best
+// if nothing trades at any price.
+pub spec fn is_best(trade: Trade?, buys: [Order], sells: [Order], last_price: Price?) -> Bool {
+  chosen = trade else return every price: Price { volume_at(buys, sells, price) == 0 }
+  chosen.volume == volume_at(buys, sells, chosen.price)
+    and every other: Price { not is_better(other, chosen.price, buys, sells, last_price) }
+}
+
 // Chooses among all prices in whole cents, and not just the limits. Minimums play no part here.
 // Returns none if nothing trades at any price.
 pub fn best_trade(buys: Queue, sells: Queue, last_price: Price?) -> Trade? {
+  require buys.side == :buy and sells.side == :sell
+  claim is_best(result, buys.orders, sells.orders, last_price)
+
   volume = try Quantity.of(greatest_volume(buys, sells))
 
   // That many lots trade from the limit of the last seller served up to that of the last buyer.
-  high = buys.orders[buys.last_served(volume)].limit
-  var low = sells.orders[sells.last_served(volume)].limit
+  last_buyer = buys.orders[buys.last_served(volume)]
+  last_seller = sells.orders[sells.last_served(volume)]
+  high = last_buyer.limit
+  var low = last_seller.limit
 
   // Leftover demand is least at the top, and only grows where the price lets in another buyer.
   if buys.orders.first_where(order => order.limit < high) is some(outbid) {
     low = max(low, outbid.limit + cent)
+  }
+
+  prove low <= high
+  prove every price: Price {
+    if low <= price <= high {
+      willing_lots(buys.orders, price) == willing_lots(buys.orders, high)
+    }
+  } by {
+    prove every order in buys.orders { order.accepts(price) == order.accepts(high) }
+  }
+
+  prove every price: Price {
+    if last_seller.limit <= price < low {
+      willing_lots(buys.orders, price) > willing_lots(buys.orders, high)
+    }
   }
 
   price = if last_price is some(last) { last.clamp(low, high) } else { middle(low, high) }
@@ -27,18 +78,45 @@ pub fn best_trade(buys: Queue, sells: Queue, last_price: Price?) -> Trade? {
 
 // Pairs the best bids with the best asks, lot for lot, until a bid is below its ask.
 fn greatest_volume(buys: Queue, sells: Queue) -> Lots {
+  require buys.side == :buy and sells.side == :sell
+  claim every price: Price { volume_at(buys.orders, sells.orders, price) <= result }
+  claim result == 0 or any price: Price { volume_at(buys.orders, sells.orders, price) >= result }
+
   // `bought` and `sold` count the lots in the orders ahead of the next buy and the next sell.
   var next_buy = 0, next_sell = 0, bought = 0, sold = 0
+  spec var witness: Price = 0  // A price at which the lots paired so far can all trade.
   while next_buy < buys.orders.size and next_sell < sells.orders.size {
+    invariant bought == total_lots(buys.orders[..next_buy])
+    invariant sold == total_lots(sells.orders[..next_sell])
+    invariant next_buy < buys.orders.size and sold <= bought + buys.orders[next_buy].quantity
+      or sold <= bought
+    invariant next_sell < sells.orders.size and bought <= sold + sells.orders[next_sell].quantity
+      or bought <= sold
+    invariant volume_at(buys.orders, sells.orders, witness) >= max(bought, sold)
+
     buy = buys.orders[next_buy]
     sell = sells.orders[next_sell]
     if buy.limit < sell.limit { break }
+    spec witness = buy.limit
+    proof willing_through(buys, next_buy, witness)
+    proof willing_through(sells, next_sell, witness)
     if bought + buy.quantity <= sold + sell.quantity {
       bought += buy.quantity
       next_buy += 1
     } else {
       sold += sell.quantity
       next_sell += 1
+    }
+  }
+
+  // At any price, the next buyer or the next seller refuses, if there is one.
+  prove every price: Price {
+    volume_at(buys.orders, sells.orders, price) <= max(bought, sold)
+  } by {
+    if next_buy == buys.orders.size or not buys.orders[next_buy].accepts(price) {
+      unwilling_from(buys, next_buy, price)
+    } else {
+      unwilling_from(sells, next_sell, price)
     }
   }
 

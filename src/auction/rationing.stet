@@ -1,5 +1,5 @@
 // Shares out the lots that trade among one side's orders.
-import ./orders { Lots, Order, Quantity }
+import ./orders { Lots, Order, Quantity, total_lots }
 import ./queues { Queue }
 
 // std only splits a Decimal, so this is a count of lots in that form.
@@ -7,6 +7,8 @@ type WholeLots = Decimal(0)
 
 // Returns the lots for each order in the queue. Minimums play no part here.
 pub fn ration(queue: Queue, volume: Quantity) -> List<Lots> {
+  proved require volume <= total_lots(queue.orders)
+
   orders = queue.orders
 
   // The lots run out among the orders in start..end, which all have the same limit.
