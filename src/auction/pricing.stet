@@ -97,9 +97,12 @@ fn greatest_volume(buys: Queue, sells: Queue) -> Lots {
     buy = buys.orders[next_buy]
     sell = sells.orders[next_sell]
     if buy.limit < sell.limit { break }
+
+    // Everybody up to these two accepts this buyer's limit.
     spec witness = buy.limit
     proof willing_through(buys, next_buy, witness)
     proof willing_through(sells, next_sell, witness)
+
     if bought + buy.quantity <= sold + sell.quantity {
       bought += buy.quantity
       next_buy += 1

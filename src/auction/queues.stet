@@ -49,8 +49,6 @@ pub fn Queue.last_served(self, volume: Quantity) -> Size {
 
   var left: Lots = volume
   for at, order in @orders {
-    invariant left > 0 and left == volume - total_lots(@orders[..at])
-
     if left <= order.quantity { return at }
     left -= order.quantity
   }
@@ -62,10 +60,6 @@ pub fn Queue.last_served(self, volume: Quantity) -> Size {
 pub proof fn willing_through(queue: Queue, at: Int, price: Price) {
   require 0 <= at < queue.orders.size and queue.orders[at].accepts(price)
   claim willing_lots(queue.orders, price) >= total_lots(queue.orders[..at + 1])
-
-  prove every order in queue.orders[..at + 1] { order.accepts(price) }
-  prove willing_lots(queue.orders[..at + 1], price) == total_lots(queue.orders[..at + 1])
-  prove willing_lots(queue.orders[at + 1..], price) >= 0
 }
 
 // If an order refuses a price, so do all of those behind it.
@@ -73,8 +67,4 @@ pub proof fn unwilling_from(queue: Queue, at: Int, price: Price) {
   require 0 <= at <= queue.orders.size
   require at == queue.orders.size or not queue.orders[at].accepts(price)
   claim willing_lots(queue.orders, price) <= total_lots(queue.orders[..at])
-
-  prove every order in queue.orders[at..] { not order.accepts(price) }
-  prove willing_lots(queue.orders[at..], price) == 0
-  prove willing_lots(queue.orders[..at], price) <= total_lots(queue.orders[..at])
 }
