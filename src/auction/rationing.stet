@@ -1,5 +1,5 @@
 // Shares out the lots that trade among one side's orders.
-import ./orders { Lots, Order, Quantity, total_lots }
+import ./orders { Lots, Order, Price, Quantity, total_lots, willing_lots }
 import ./queues { Queue }
 
 // std only splits a Decimal, so this is a count of lots in that form.
@@ -8,6 +8,24 @@ type WholeLots = Decimal(0)
 // Returns the lots for each order in the queue. Minimums play no part here.
 pub fn ration(queue: Queue, volume: Quantity) -> List<Lots> {
   proved require volume <= total_lots(queue.orders)
+  claim result.size == queue.orders.size and result.sum() == volume
+  claim every at, order in queue.orders { result[at] <= order.quantity }
+
+  // Better limits fill completely before worse ones get anything.
+  claim every i, better in queue.orders {
+    every j, worse in queue.orders {
+      if better.beats(worse) and result[j] > 0 { result[i] == better.quantity }
+    }
+  }
+
+  // Whoever gets lots accepts every price at which this side could supply the volume.
+  claim every price: Price {
+    if willing_lots(queue.orders, price) >= volume {
+      every at, order in queue.orders {
+        if result[at] > 0 { order.accepts(price) }
+      }
+    }
+  }
 
   orders = queue.orders
 
@@ -25,6 +43,10 @@ pub fn ration(queue: Queue, volume: Quantity) -> List<Lots> {
 // Shares lots in proportion to quantity, rounding down. The odd lots go to the orders that lost the
 // most by rounding, and to the earlier of two that lost the same.
 fn share_by_size(orders: [Order], lots: Lots) -> List<Lots> {
+  proved require 0 < lots <= total_lots(orders)
+  claim result.size == orders.size and result.sum() == lots
+  claim every at, order in orders { result[at] <= order.quantity }
+
   shares = WholeLots.units(lots).split_by_weights(orders.map(order => Int(order.quantity)))
     else panic("there's an order to share among")
   shares.map(share => Lots(share.units))
