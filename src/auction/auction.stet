@@ -1,6 +1,8 @@
 // The library's entry point, which clears a sealed auction at one price.
-import ./orders { Id, Lots, Order, Price, Side }
-import ./pricing { Trade, best_trade }
+part rules
+
+import ./orders { Id, Lots, Order, Price, Side, total_lots }
+import ./pricing { Trade, best_trade, is_best }
 import ./queues { Queue }
 import ./rationing { ration }
 
@@ -28,6 +30,17 @@ Refusal is Shown {
 
 // Clears the auction. List the orders as they were submitted, with the earliest first.
 pub fn clear(orders: [Order], last_price: Price?) -> Outcome fails Refusal {
+  claim terminates
+  claim never panics
+  claim fails
+    == (has_repeated_id(orders)
+      or has_too_many_lots(orders, :buy)
+      or has_too_many_lots(orders, :sell))
+  claim if succeeds { result.keeps_rules(last_price) }
+
+  // No order is lost, changed or listed twice.
+  claim if succeeds { is_permutation(result.all_orders(), orders) }
+
   if repeated_id(orders) is some(id) { fail :duplicate_id(id) }
   buys = Queue.of(:buy, orders) else fail :too_many_lots(:buy)
   sells = Queue.of(:sell, orders) else fail :too_many_lots(:sell)
@@ -35,8 +48,14 @@ pub fn clear(orders: [Order], last_price: Price?) -> Outcome fails Refusal {
 }
 
 fn repeated_id(orders: [Order]) -> Id? {
+  claim (result is not none) == has_repeated_id(orders)
+
   var seen = Set<Str>()
-  for order in orders {
+  for at, order in orders {
+    invariant every id in seen {
+      any earlier in 0..at { orders[earlier].id == id }
+    }
+
     if seen.has(order.id) { return order.id }
     seen.add(order.id)
   }
@@ -46,8 +65,19 @@ fn repeated_id(orders: [Order]) -> Id? {
 
 // Prices and rations again after each removal, until every minimum is met or nothing trades.
 fn settle(take buys: Queue, take sells: Queue, last_price: Price?) -> Outcome {
+  require buys.side == :buy and sells.side == :sell
+  claim result.keeps_rules(last_price)
+  claim is_permutation(result.all_orders(), old buys.orders + old sells.orders)
+
   var removals = List<Removal>()
   while best_trade(buys, sells, last_price) is some(trade) {
+    decreases buys.orders.size + sells.orders.size
+    invariant every removal in removals { removal.is_justified() }
+    invariant is_permutation(
+      buys.orders + sells.orders + removals.map(removal => removal.order),
+      old buys.orders + old sells.orders,
+    )
+
     bought = ration(buys, trade.volume)
     sold = ration(sells, trade.volume)
 
@@ -70,6 +100,21 @@ fn is_short(order: Order, lots: Lots) -> Bool { 0 < lots < order.minimum }
 // Finds the short order with the largest minimum, or the latest of those that tie. Short orders all
 // have the same limit, so their positions in the queue go by time.
 fn next_to_remove(orders: [Order], shares: [Lots]) -> Size? {
+  require shares.size == orders.size
+  claim if result is none {
+    every at, order in orders { not is_short(order, shares[at]) }
+  }
+
+  claim if result is some(found) {
+    found < orders.size and is_short(orders[found], shares[found])
+  }
+
+  claim if result is some(found) {
+    every at, order in orders {
+      if is_short(order, shares[at]) { (order.minimum, at) <= (orders[found].minimum, found) }
+    }
+  }
+
   var chosen: Size? = none
   for at, order in orders {
     if not is_short(order, shares[at]) { continue }
@@ -81,6 +126,9 @@ fn next_to_remove(orders: [Order], shares: [Lots]) -> Size? {
 }
 
 fn filled(queue: Queue, shares: [Lots]) -> List<Fill> {
+  require shares.size == queue.orders.size
+  claim orders_in(result) == queue.orders and result.map(fill => fill.lots) == shares
+
   List.filled_by(shares.size, at => Fill { order: queue.orders[at], lots: shares[at] })
 }
 
