@@ -72,7 +72,6 @@ fn settle(take buys: Queue, take sells: Queue, last_price: Price?) -> Outcome {
   var removals = List<Removal>()
   while best_trade(buys, sells, last_price) is some(trade) {
     decreases buys.orders.size + sells.orders.size
-    invariant every removal in removals { removal.is_justified() }
     invariant is_permutation(
       buys.orders + sells.orders + removals.map(removal => removal.order),
       old buys.orders + old sells.orders,

@@ -97,10 +97,12 @@ fn greatest_volume(buys: Queue, sells: Queue) -> Lots {
     buy = buys.orders[next_buy]
     sell = sells.orders[next_sell]
     if buy.limit < sell.limit { break }
-
-    // Everybody up to these two accepts this buyer's limit.
     spec witness = buy.limit
+
+    // Every buyer so far accepts that price.
     proof willing_through(buys, next_buy, witness)
+
+    // So does every seller so far.
     proof willing_through(sells, next_sell, witness)
 
     if bought + buy.quantity <= sold + sell.quantity {
