@@ -21,3 +21,15 @@
 5. No other price would trade more among the orders that remain. Ties go to the least leftover
    demand, and then to the price closest to last week's.
 6. No order is lost or counted twice, and one is only removed for a share below its minimum.
+
+## Other rules that a user would notice
+- A removed order never comes back, even if later removals would have made room for it.
+- The price needn't be anybody's limit. It can be one cent above the best bid that gets nothing.
+- One run is one auction of one material. Nothing is saved, so last week's price has to be given.
+- Ids are compared exactly, so `Ann` and `ann` are two orders. A member may be on both sides, under
+  different ids.
+- One bad row refuses the whole file, since leaving an order out could change everybody's price.
+- An unknown column is refused, so that a misspelled `minimum` isn't ignored.
+- Headings may be in any order and any case. Spaces around a cell, and blank rows, are ignored.
+- The report lists each side with the best limit first, and equal limits by time. It shows a minimum
+  of 1 as `-`, since that's the same as none.
