@@ -1,8 +1,9 @@
-// Compares the library with a slow auction that tries every price and hands out odd lots one by
-// one. The model uses the library's records, and none of its functions.
+// Compares the library with a slow auction that tries price after price and hands out odd lots one
+// by one. The model uses the library's records, and none of its functions.
 import random
 import ./auction { Fill, Outcome, Removal }
-import ./orders { Lots, Money, Order, Price, Quantity, Side }
+import ./draws { Auction }
+import ./orders { Money, Order, Price, Quantity, Side }
 import ./pricing { Trade }
 
 // With so few prices, many orders tie, and there are still gaps between limits.
@@ -25,45 +26,72 @@ fn is_better(side: Side, a: Price, b: Price) -> Bool {
 }
 
 fn lots_on_offer(orders: [Order], side: Side, price: Price) -> Int {
-  orders
-    .filter(order => order.side == side and not is_better(side, price, order.limit))
-    .sum(order => order.quantity)
+  orders.sum(order => {
+    if order.side == side and not is_better(side, price, order.limit) { order.quantity } else { 0 }
+  })
+}
+
+// Every price of a small auction. A larger one has too many, but demand and supply only change at a
+// limit, so each run of equally good prices has its ends here.
+fn cents_to_try(orders: [Order]) -> List<Int> {
+  var cents = Set.of(List.filled_by(top_cents + 1, at => at))
+  for order in orders {
+    limit = order.limit.units
+    cents.add(limit)
+    if limit > 0 { cents.add(limit - 1) }
+    if limit < Int.max_value() { cents.add(limit + 1) }
+  }
+
+  cents.keys().sorted()
+}
+
+// A lower score is better: it has more volume, or else less leftover demand.
+fn score(orders: [Order], cents: Int) -> (Int, Int) {
+  demand = lots_on_offer(orders, :buy, Money.units(cents))
+  volume = min(demand, lots_on_offer(orders, :sell, Money.units(cents)))
+  (-volume, demand - volume)
 }
 
 fn model_trade(orders: [Order], last_price: Price?) -> Trade? {
-  demand_at = List.filled_by(top_cents + 1, at => lots_on_offer(orders, :buy, Money.units(at)))
-  supply_at = List.filled_by(top_cents + 1, at => lots_on_offer(orders, :sell, Money.units(at)))
-  var prices = List.filled_by(top_cents + 1, cents => cents)
+  scored = cents_to_try(orders).map(cents => (cents, score(orders, cents)))
+  best = try scored.map(each => each.1).min()
+  volume = try Quantity.of(-best.0)
 
-  volume = try prices.map(cents => min(demand_at[cents], supply_at[cents])).max()
-  if volume == 0 { return none }
-  prices.retain(cents => min(demand_at[cents], supply_at[cents]) == volume)
-
-  least_leftover = try prices.map(cents => demand_at[cents] - volume).min()
-  prices.retain(cents => demand_at[cents] - volume == least_leftover)
-
-  target = last_price?.units else ((prices[0] + prices[prices.size - 1]) / 2)
-  Trade { price: Money.units(try prices.min_by(cents => (cents - target).abs())), volume }
+  var tied = scored.filter(each => each.1 == best).map(each => each.0)
+  target = last_price?.units else Int((i128(tied[0]) + tied[tied.size - 1]) / 2)
+  if score(orders, target) == best { tied.push(target) }
+  Trade { price: Money.units(try tied.min_by(cents => (cents - target).abs())), volume }
 }
 
-fn model_share(orders: [Order], at: Int, volume: Int) -> Lots {
-  Order { side, limit, quantity, .. } = orders[at]
-  ahead = orders.filter(other => other.side == side and is_better(side, other.limit, limit))
-  available = max(volume - ahead.sum(other => other.quantity), 0)
-  peers = List
-    .filled_by(orders.size, i => i)
-    .filter(i => orders[i].side == side and orders[i].limit == limit)
-  wanted = peers.sum(i => orders[i].quantity)
-  if wanted <= available { return quantity }
+fn model_split(quantities: [Int], available: Int) -> List<Int> {
+  wanted = quantities.sum()
+  if wanted <= available { return copy quantities }
 
-  var shares = Map.of(peers, i => (i, available * orders[i].quantity / wanted))
-  while shares.values().sum() < available {
-    neediest =
-      peers.min_by(i => ((shares.get(i) else 0) * wanted - available * orders[i].quantity, i))
-    shares.increment(neediest else panic("an order is its own peer"))
+  owed = quantities.map(quantity => i128(available) * quantity)
+  positions = List.filled_by(quantities.size, i => i)
+  var shares = owed.map(amount => Int(amount / wanted))
+  while shares.sum() < available {
+    neediest = positions.min_by(i => (i128(shares[i]) * wanted - owed[i], i))
+    shares[neediest else panic("some order has this limit")] += 1
   }
 
-  shares.get(at) else panic("an order is its own peer")
+  shares
+}
+
+fn model_fills(orders: [Order], volume: Int) -> List<Fill> {
+  var fills = orders.map(order => Fill { order, lots: 0 })
+  positions = List.filled_by(orders.size, i => i)
+  for (side, limit) in Set.of(orders.map(order => (order.side, order.limit))) {
+    ahead = orders.sum(other => {
+      if other.side == side and is_better(side, other.limit, limit) { other.quantity } else { 0 }
+    })
+
+    peers = positions.filter(i => orders[i].side == side and orders[i].limit == limit)
+    shares = model_split(peers.map(i => Int(orders[i].quantity)), max(volume - ahead, 0))
+    for nth, i in peers { fills[i].lots = shares[nth] }
+  }
+
+  fills
 }
 
 fn best_first(fills: [Fill], side: Side) -> List<Fill> {
@@ -76,9 +104,7 @@ fn model_outcome(submitted: [Order], last_price: Price?) -> Outcome {
   var orders = copy submitted, removals = List<Removal>()
   loop {
     trade = model_trade(orders, last_price)
-    fills = List.filled_by(orders.size, at => {
-      Fill { order: orders[at], lots: model_share(orders, at, trade?.volume else 0) }
-    })
+    fills = model_fills(orders, trade?.volume else 0)
 
     short = List
       .filled_by(orders.size, at => at)
@@ -122,4 +148,29 @@ test "the outcome matches the model's in crowded auctions" {
   }
 
   expect with_several_removals > 200
+}
+
+test "the outcome matches the model's in an auction of any shape" (seed: Int) {
+  var rng = random.new(seed)
+  Auction { orders, last_price } = draws.auction(edit rng, most_orders: 80)
+  expect auction.clear(orders, last_price) == model_outcome(orders, last_price)
+}
+
+test "the outcome matches the model's in large auctions" {
+  set_time_limit(120s)
+  var rng = random.new(2), outcomes = List<Outcome>()
+  for _ in 0..200 {
+    Auction { orders, last_price } = draws.auction(edit rng, most_orders: 250)
+    outcome = auction.clear(orders, last_price)
+    expect outcome == model_outcome(orders, last_price)
+    outcomes.push(outcome)
+  }
+
+  // The draws reach the cases that the small auctions can't.
+  with_removals = outcomes.filter(outcome => outcome.removals.size > 1)
+  expect with_removals.count(outcome => outcome.buys.size > 100) >= 10
+  expect with_removals.count(outcome => outcome.sells.size > 100) >= 10
+  expect with_removals.count(outcome => outcome.removals[0].offered > 1 << 32) >= 10
+  expect with_removals.count(outcome => outcome.removals[0].price.units > 1 << 32) >= 10
+  expect with_removals.count(outcome => outcome.removals.size > 40) >= 5
 }

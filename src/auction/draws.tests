@@ -1,0 +1,45 @@
+// Draws whole auctions for tests. Generated lists are short and their numbers are small, so these
+// choose a shape first: how many orders, how large, how dear and how crowded.
+import random { Rng }
+import ./orders { Money, Order, Price, Side }
+
+pub data Auction { orders: List<Order>, last_price: Price? }
+
+// Each side's lots fit in an Int, and the ids differ, so `clear` has to accept it.
+pub fn auction(edit rng: Rng, most_orders: Int) -> Auction {
+  size = rng.between(0, most_orders)
+  most_lots = one_of(edit rng, [3, 12, 1000, 5_000_000_000, Int.max_value() / max(size, 1)])
+  most_cents = one_of(edit rng, [9, 10_000, 5_000_000_000, Int.max_value()])
+  buy_chance = one_of(edit rng, [0.1, 0.3, 0.5, 0.7, 0.9])
+  minimum_chance = one_of(edit rng, [0.05, 0.3, 0.9])
+
+  // Orders choose from short lists, so that even large limits, quantities and minimums tie.
+  limits = List.filled_by(one_of(edit rng, [1, 2, 5, 30]), _ => number(edit rng, 0, most_cents))
+  amounts = List.filled_by(one_of(edit rng, [2, 5, 300]), _ => number(edit rng, 1, most_lots))
+
+  orders = List.filled_by(size, at => {
+    quantity = one_of(edit rng, amounts)
+    Order {
+      id: "order {at * 7919 % 10_007}",  // These don't sort by time.
+      side: if rng.chance(buy_chance) { Side.buy } else { Side.sell },
+      quantity,
+      limit: Money.units(one_of(edit rng, limits)),
+      minimum: if rng.chance(minimum_chance) {
+        min(one_of(edit rng, amounts), quantity)
+      } else {
+        1
+      },
+    }
+  })
+
+  last_price: Price = Money.units(number(edit rng, 0, most_cents))
+  Auction { orders, last_price: if rng.chance(0.3) { none } else { last_price } }
+}
+
+pub fn one_of<T: Copy>(edit rng: Rng, choices: [T]) -> T { choices[rng.below(choices.size)] }
+
+// Draws from low to high, and leans toward the two ends.
+fn number(edit rng: Rng, low: Int, high: Int) -> Int {
+  if rng.chance(0.2) { return one_of(edit rng, [low, low + 1, high - 1, high]) }
+  low + rng.below(high - low)
+}
