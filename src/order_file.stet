@@ -7,6 +7,7 @@ data Row { id: Id, side: Side, quantity: Quantity, limit: Price, minimum: Quanti
 Row is csv.Csv
 
 const optional_column = "minimum"
+const blank_row = ascii_set(", \t\r")
 
 pub type Problem = missing_column(Text) | unknown_column(Text) | minimum_above_quantity(line: Int)
 
@@ -23,14 +24,15 @@ Problem is Shown {
 }
 
 pub fn parse(text: Str) -> List<Order> {
-  var reader = csv.named_reader(text, ',')
+  tidied = csv.repair(clear_blank_rows(text), ',', csv.Leniency { trim_around_quotes: true })
+  var reader = csv.named_reader(tidied, ',')
   reader.rename_columns(name => name.trim().lower_ascii())
   check_header(reader.names)
 
   options = csv.RecordOptions { allow_missing: [optional_column], trim_cells: true }
   var orders = List<Order>()
   while reader.next() {
-    if reader.row.all(cell => cell.is_blank()) { continue }  // Spreadsheets save these.
+    if reader.row.all(cell => cell.is_blank()) { continue }  // Its cells were quoted.
     row = reader.decode<Row>(options)
     minimum = row.minimum else 1
     if minimum > row.quantity { fail Problem.minimum_above_quantity(reader.line) }
@@ -44,6 +46,19 @@ pub fn parse(text: Str) -> List<Order> {
   }
 
   orders
+}
+
+// The reader skips an empty line, but would take a line of spaces and commas for the header, or
+// refuse it for its number of cells. Such a line is emptied, so that the rest keep their numbers.
+fn clear_blank_rows(text: Str) -> Text {
+  var cleared = "", is_in_quotes = false
+  for line in text.trim_prefix("\u{feff}").split('\n') {
+    if is_in_quotes or not line.trim_chars(blank_row).is_empty() { cleared.add(line) }
+    cleared.push('\n')
+    if line.count("\"") % 2 == 1 { is_in_quotes = not is_in_quotes }
+  }
+
+  cleared
 }
 
 // If other columns were skipped, a misspelled heading would silently drop everybody's minimum.

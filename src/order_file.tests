@@ -17,9 +17,30 @@ test "a spreadsheet's file is read, with its columns in any order and no minimum
   expect parse("\u{feff}Limit, ID ,Side,Quantity\r\n2, a , buy ,5\r\n,,,\r\n") == [buy("a", 5, 2)]
 }
 
+test "a blank row is ignored, however many cells it has and wherever it is" {
+  blank = each("", " \t", ",", " , ,\r", ",,,,", ",,,,,,,")
+  text = "\u{feff}{blank}\n{header}{blank}\na,buy,5,1,\n{blank}"
+  expect parse(text) == [buy("a", 5, 1)]
+  expect complaint("{text}\nb,buy,0,1,") == "quantity: must be at least 1, on line 6"
+}
+
+test "a blank line inside a quoted cell is kept" {
+  expect parse("{header}\"a\"\"\n,\n \nb\",buy,5,1,\n,\n") == [buy("a\"\n,\n \nb", 5, 1)]
+}
+
+test "spaces around a quoted cell are ignored" {
+  expect parse("{header} \"B, Ltd\" ,sell,3, \"2\",\n") == [sell("B, Ltd", 3, 2)]
+}
+
+test "a stray or unclosed quote is refused, with its line" {
+  row = each(`b"c,buy,5,1,`, `"b"c,buy,5,1,`, `"b" "c",buy,5,1,`, ` "b,buy,5,1,`)
+  expect complaint("{header}a,buy,5,1,\n{row}\n,\nd,buy,5,1,\n").contains("on line 3")
+}
+
 test "a bad header is refused" {
   expect complaint("") == `the header has no column "id"`
   expect complaint("id,side,quantity\n") == `the header has no column "limit"`
+  expect complaint("id,side,quantity,limit,Limit\n") == "two columns have the same name, on line 1"
   expect complaint("id,side,quantity,limit,minimun\n")
     == `unknown column "minimun" (the columns are id, side, quantity, limit, minimum)`
 }
