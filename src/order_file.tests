@@ -1,4 +1,7 @@
+import random
+import ./auction/draws
 import ./auction/samples { buy, sell }
+import ./spreadsheets
 
 const header = "id,side,quantity,limit,minimum\n"
 
@@ -15,6 +18,21 @@ test "each row is an order, and a blank minimum accepts any fill" {
 
 test "a spreadsheet's file is read, with its columns in any order and no minimums" {
   expect parse("\u{feff}Limit, ID ,Side,Quantity\r\n2, a , buy ,5\r\n,,,\r\n") == [buy("a", 5, 2)]
+}
+
+test "every row is read as written and in its place" (seed: Int) {
+  var rng = random.new(seed)
+  drawn = draws.auction(edit rng, most_orders: 250)
+  orders = spreadsheets.with_awkward_ids(edit rng, drawn.orders)
+  expect parse(spreadsheets.write(edit rng, orders)) == orders
+}
+
+test "a row that's repeated is read twice, for the library to refuse" {
+  expect parse("{header}a,buy,5,1,\na,buy,5,1,\n") == [buy("a", 5, 1), buy("a", 5, 1)]
+}
+
+test "a row of empty quoted cells is ignored" {
+  expect parse(header + `"","","",""," "`).is_empty()
 }
 
 test "a blank row is ignored, however many cells it has and wherever it is" {
