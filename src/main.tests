@@ -1,6 +1,11 @@
 // These tests run the real main on a simulated machine.
+import random
 import tasks
 import server/scenarios { CommandResult, run_command, start_command, write_file }
+import ./auction/auction { Outcome, Removal }
+import ./auction/draws { Auction }
+import ./auction/orders { Order }
+import ./spreadsheets { two_places }
 
 const week: [u8] = embed "../examples/week.csv"
 const header = "id,side,quantity,limit\n"
@@ -38,6 +43,83 @@ test "the report shows every fill and removal" with scenarios {
   with_tool(() => {
     expect run_command("week.csv --last-price 11.80") == CommandResult { stdout: expected }
     expect run_command("week.csv").stdout.starts_with("Traded 80 lots at 11.75.\n")
+  })
+}
+
+// The report's lines, with a bar in place of the spaces between cells.
+fn unaligned(printed: Str) -> List<Text> {
+  printed.lines().map(line => {
+    line.split_text("  ").filter(cell => not cell.is_blank()).map(cell => cell.trim()).join("|")
+  })
+}
+
+// What those lines should be. This calls none of the report's functions.
+fn expected_lines(outcome: Outcome) -> List<Text> {
+  var lines: List<Text> = ["Nothing traded."]
+  if outcome.trade is some(trade) {
+    noun = if trade.volume == 1 { "lot" } else { "lots" }
+    lines = ["Traded {trade.volume.with_commas()} {noun} at {two_places(trade.price)}."]
+  }
+
+  for (title, fills) in [("Buyer", outcome.buys), ("Seller", outcome.sells)] {
+    if not fills.is_empty() { lines.append(["", "{title}|Limit|Quantity|Minimum|Filled"]) }
+    for fill in fills {
+      lines.push("{fill.order.id}|{expected_terms(fill.order)}|{fill.lots}")
+    }
+  }
+
+  if not outcome.removals.is_empty() {
+    lines.append(["", "Removed|Side|Limit|Quantity|Minimum|Offered|At price"])
+  }
+
+  for Removal { order, price, offered } in outcome.removals {
+    side = if order.side == :buy { "buy" } else { "sell" }
+    lines.push("{order.id}|{side}|{expected_terms(order)}|{offered}|{two_places(price)}")
+  }
+
+  lines
+}
+
+fn expected_terms(order: Order) -> Text {
+  minimum = if order.minimum > 1 { "{order.minimum}" } else { "-" }
+  "{two_places(order.limit)}|{order.quantity}|{minimum}"
+}
+
+// Runs the command on a drawn auction, and returns the outcome that its report has to show.
+fn check_drawn_auction(seed: Int, most_orders: Int) -> Outcome {
+  var rng = random.new(seed)
+  Auction { orders: drawn, last_price } = draws.auction(edit rng, most_orders)
+  orders = spreadsheets.with_awkward_ids(edit rng, drawn)
+  option = if last_price is some(price) { "--last-price {two_places(price)}" } else { "" }
+
+  run = run_command(option, input: spreadsheets.write(edit rng, orders))
+  outcome = auction.clear(orders, last_price)
+  expect run.exit_code == 0 and run.stderr == ""
+  expect unaligned(run.stdout) == expected_lines(outcome)
+  outcome
+}
+
+test "the report has the library's fills and removals, and nothing else" (seed: Int)
+    with scenarios {
+  with_tool(() => { _ = check_drawn_auction(seed, most_orders: 60) })
+}
+
+test "the report is right in auctions of every kind" with scenarios {
+  set_time_limit(120s)
+  with_tool(() => {
+    outcomes = List.filled_by(200, seed => check_drawn_auction(seed, most_orders: 8))
+      + List.filled_by(200, seed => check_drawn_auction(seed, most_orders: 150))
+
+    // Each of these is a way for a report to go wrong, so the draws have to reach it.
+    expect outcomes.any(outcome => outcome.trade is none and outcome.removals.size > 1)
+    expect outcomes.any(outcome => outcome.buys.is_empty() and not outcome.sells.is_empty())
+    expect outcomes.any(outcome => outcome.sells.is_empty() and not outcome.buys.is_empty())
+    expect outcomes.any(outcome => outcome.trade?.volume == 1)
+    expect outcomes.any(outcome => outcome.buys.size > 100)
+    expect outcomes.any(outcome => outcome.sells.size > 100)
+    expect outcomes.any(outcome => outcome.removals.size > 40)
+    expect outcomes.any(outcome => Set.of(outcome.removals.map(each => each.order.side)).size > 1)
+    expect outcomes.any(outcome => Set.of(outcome.removals.map(each => each.price)).size > 1)
   })
 }
 
