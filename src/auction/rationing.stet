@@ -1,9 +1,7 @@
 // Shares out the lots that trade among one side's orders.
 import ./orders { Lots, Order, Price, Quantity, total_lots, willing_lots }
 import ./queues { Queue }
-
-// std only splits a Decimal, so this is a count of lots in that form.
-type WholeLots = Decimal(0)
+import ./sharing { share_by_size }
 
 // Returns the lots for each order in the queue. Minimums play no part here.
 pub fn ration(queue: Queue, volume: Quantity) -> List<Lots> {
@@ -38,16 +36,4 @@ pub fn ration(queue: Queue, volume: Quantity) -> List<Lots> {
   shares.append(share_by_size(orders[start..end], volume - shares.sum()))
   shares.grow_to(orders.size, 0)
   shares
-}
-
-// Shares lots in proportion to quantity, rounding down. The odd lots go to the orders that lost the
-// most by rounding, and to the earlier of two that lost the same.
-fn share_by_size(orders: [Order], lots: Lots) -> List<Lots> {
-  proved require 0 < lots <= total_lots(orders)
-  claim result.size == orders.size and result.sum() == lots
-  claim every at, order in orders { result[at] <= order.quantity }
-
-  shares = WholeLots.units(lots).split_by_weights(orders.map(order => Int(order.quantity)))
-    else panic("there's an order to share among")
-  shares.map(share => Lots(share.units))
 }
