@@ -36,6 +36,20 @@ pub spec fn Order.beats(self, other: Order) -> Bool {
   }
 }
 
+pub spec fn on_side(orders: [Order], side: Side) -> [Order] {
+  orders.filter(order => order.side == side)
+}
+
+pub spec fn at_limit(orders: [Order], limit: Price) -> [Order] {
+  orders.filter(order => order.limit == limit)
+}
+
+pub spec fn are_distinct(orders: [Order]) -> Bool {
+  every j in 0..orders.size {
+    every i in 0..j { orders[i] != orders[j] }
+  }
+}
+
 pub spec fn total_lots(orders: [Order]) -> Int { orders.sum(order => order.quantity) }
 
 // The demand at a price, given the buys, or the supply, given the sells.

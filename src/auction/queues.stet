@@ -1,5 +1,7 @@
 // One side's orders, in the order that they're served.
-import ./orders { Lots, Order, Price, Quantity, Side, total_lots, willing_lots }
+import ./orders {
+  Lots, Order, Price, Quantity, Side, are_distinct, at_limit, on_side, total_lots, willing_lots,
+}
 
 // The best limit comes first, and equal limits are in the order that they were submitted.
 pub type Queue { pub readonly side: Side, pub readonly orders: List<Order> }
@@ -10,16 +12,35 @@ pub type Queue { pub readonly side: Side, pub readonly orders: List<Order> }
 
   claim total_lots(@orders) <= Int.max_value()
 
+// Whether the orders at each limit are the ones that were submitted, in the same order.
+pub spec fn keeps_time(listed: [Order], submitted: [Order]) -> Bool {
+  every limit: Price { at_limit(listed, limit) == at_limit(submitted, limit) }
+}
+
 // Picks out one side's orders. Returns none if their lots add up to more than an Int holds.
 pub fn Queue.of(side: Side, submitted: [Order]) -> Queue? {
-  spec own = submitted.filter(order => order.side == side)
+  spec own = on_side(submitted, side)
 
   claim (result is none) == (total_lots(own) > Int.max_value())
   claim if result is some(queue) { queue.side == side and is_permutation(queue.orders, own) }
+  claim if result is some(queue) and are_distinct(submitted) { keeps_time(queue.orders, own) }
 
   var orders = submitted.filter(order => order.side == side), total = 0
   for order in orders { total = try total.checked_add(order.quantity) }
   orders.sort_by_int(order => order.rank())
+  prove every j in 0..orders.size {
+    every i in 0..j {
+      if orders[i].limit == orders[j].limit { appears_before(own, orders[i], orders[j]) }
+    }
+  }
+
+  prove if are_distinct(submitted) { keeps_time(orders, own) } by {
+    filter_keeps_distinct(submitted, order => order.side == side)
+    prove every limit: Price { at_limit(orders, limit) == at_limit(own, limit) } by {
+      ties_in_order(orders, own, limit)
+    }
+  }
+
   Queue { side, orders }
 }
 
@@ -67,4 +88,57 @@ pub proof fn unwilling_from(queue: Queue, at: Int, price: Price) {
   require 0 <= at <= queue.orders.size
   require at == queue.orders.size or not queue.orders[at].accepts(price)
   claim willing_lots(queue.orders, price) <= total_lots(queue.orders[..at])
+}
+
+pub proof fn filter_keeps_distinct(orders: [Order], keep: fn(Order) -> Bool) {
+  require are_distinct(orders)
+  claim are_distinct(orders.filter(keep))
+}
+
+spec fn time_of(order: Order, submitted: [Order]) -> Int { submitted.find(order) else -1 }
+
+proof fn filter_keeps_pairs(
+  orders: [Order],
+  keep: fn(Order) -> Bool,
+  before: fn(Order, Order) -> Bool,
+) {
+  require every j in 0..orders.size {
+    every i in 0..j {
+      if keep(orders[i]) and keep(orders[j]) {
+        before(orders[i], orders[j]) and not before(orders[j], orders[i])
+      }
+    }
+  }
+
+  claim orders.filter(keep).strictly_sorted(before)
+}
+
+proof fn ties_in_order(listed: [Order], submitted: [Order], limit: Price) {
+  require are_distinct(submitted), is_permutation(listed, submitted)
+  require every j in 0..listed.size {
+    every i in 0..j {
+      if listed[i].limit == listed[j].limit { appears_before(submitted, listed[i], listed[j]) }
+    }
+  }
+
+  claim at_limit(listed, limit) == at_limit(submitted, limit)
+
+  prove every at, order in submitted { time_of(order, submitted) == at }
+
+  filter_keeps_pairs(
+    listed,
+    order => order.limit == limit,
+    (a, b) => time_of(a, submitted) < time_of(b, submitted),
+  )
+  filter_keeps_pairs(
+    submitted,
+    order => order.limit == limit,
+    (a, b) => time_of(a, submitted) < time_of(b, submitted),
+  )
+  permutation_filter(listed, submitted, order => order.limit == limit)
+  permutation_sorted(
+    at_limit(listed, limit),
+    at_limit(submitted, limit),
+    (a, b) => time_of(a, submitted) < time_of(b, submitted),
+  )
 }
