@@ -5,6 +5,7 @@ import ./orders { Id, Lots, Order, Price, Side, total_lots }
 import ./pricing { Trade, best_trade, is_best }
 import ./queues { Queue }
 import ./rationing { ration }
+import ./sharing { is_even_handed }
 
 // `buys` and `sells` have every order that remains, even one that gets no lots, with the best limit
 // first. `removals` has the rest, in the order that they were removed.

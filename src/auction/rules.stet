@@ -31,6 +31,17 @@ spec fn keeps_priority(fills: [Fill]) -> Bool {
   }
 }
 
+// At one limit, nobody gets less for asking for more, or for asking sooner.
+spec fn keeps_size_and_time(fills: [Fill]) -> Bool {
+  every j, later in fills {
+    every i in 0..j {
+      if fills[i].order.limit == later.order.limit {
+        is_even_handed(fills[i].order, fills[i].lots, later.order, later.lots)
+      }
+    }
+  }
+}
+
 // An order is only removed for a share below its minimum, at a price that it accepts.
 spec fn Removal.is_justified(self) -> Bool {
   0 < @offered < @order.minimum and @order.accepts(@price)
@@ -42,6 +53,8 @@ spec fn Outcome.keeps_rules(self, last_price: Price?) -> Bool {
     and keeps_terms(@sells, :sell, @trade)
     and keeps_priority(@buys)
     and keeps_priority(@sells)
+    and keeps_size_and_time(@buys)
+    and keeps_size_and_time(@sells)
     and is_best(@trade, orders_in(@buys), orders_in(@sells), last_price)
     and every removal in @removals { removal.is_justified() }
 }

@@ -21,12 +21,36 @@ spec fn place_in_line(losses: [Int], at: Int) -> Int {
   losses.count(loss => loss > losses[at]) + losses[..at].count(loss => loss == losses[at])
 }
 
+// Whether two orders at one limit are treated alike: neither gets less for asking for more, or for
+// asking sooner.
+pub spec fn is_even_handed(
+  earlier: Order,
+  earlier_lots: Int,
+  later: Order,
+  later_lots: Int,
+) -> Bool {
+  if earlier.quantity >= later.quantity {
+    earlier_lots >= later_lots
+  } else {
+    earlier_lots <= later_lots
+  }
+}
+
 // std's `split_by_weights` gives these shares too, but its claims don't say who gets an odd lot.
 pub fn share_by_size(orders: [Order], lots: Lots) -> List<Lots> {
   proved require 0 < lots <= total_lots(orders) <= Int.max_value()
   claim result.size == orders.size and result.sum() == lots
   claim every at, order in orders { result[at] <= order.quantity }
   claim every at in 0..orders.size { result[at] == share_among(orders, at, lots) }
+  claim if lots == total_lots(orders) {
+    every at, order in orders { result[at] == order.quantity }
+  }
+
+  claim every j in 0..orders.size {
+    every i in 0..j { is_even_handed(orders[i], result[i], orders[j], result[j]) }
+  } by {
+    shares_are_even_handed(orders, i, j, lots)
+  }
 
   wanted = orders.sum(order => Int(order.quantity))
   var shares = orders.map(order => Lots(i128(lots) * order.quantity / wanted))
@@ -122,4 +146,24 @@ proof fn rounding_adds_up(orders: [Order], lots: Int, wanted: Int) {
   spec lost =
     lots * total_lots(orders) - wanted * orders.sum(order => lots * order.quantity / wanted)
   claim 0 <= lost <= (wanted - 1) * orders.size
+}
+
+proof fn shares_are_even_handed(peers: [Order], i: Int, j: Int, lots: Int) {
+  require 0 <= i < j < peers.size, lots > 0, total_lots(peers) > 0
+  claim is_even_handed(peers[i], share_among(peers, i, lots), peers[j], share_among(peers, j, lots))
+
+  spec wanted = total_lots(peers)
+  spec losses = peers.map(peer => lots * peer.quantity % wanted)
+  place_by_cutoff(losses, i, losses[j])
+  place_by_cutoff(losses, j, losses[i])
+  prove if losses[i] >= losses[j] {
+    place_in_line(losses, i) <= place_in_line(losses, j)
+  } else {
+    place_in_line(losses, i) >= place_in_line(losses, j)
+  }
+
+  scaling_keeps_order(peers[i].quantity, peers[j].quantity, lots)
+  scaling_keeps_order(lots * peers[i].quantity / wanted, lots * peers[j].quantity / wanted, wanted)
+  unfold share_among(peers, i, lots)
+  unfold share_among(peers, j, lots)
 }
