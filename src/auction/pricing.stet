@@ -30,12 +30,35 @@ spec fn is_better(a: Price, b: Price, buys: [Order], sells: [Order], last_price:
   distance(a, last_price) < distance(b, last_price)
 }
 
+// Whether a price is halfway, rounded down, between the lowest and the highest that are as good.
+spec fn is_middle(chosen: Price, buys: [Order], sells: [Order]) -> Bool {
+  any low: Price {
+    any high: Price {
+      chosen.units == (low.units + high.units) / 2
+        and are_tied_prices(low, high, chosen, buys, sells)
+    }
+  }
+}
+
+spec fn are_tied_prices(
+  low: Price,
+  high: Price,
+  chosen: Price,
+  buys: [Order],
+  sells: [Order],
+) -> Bool {
+  low <= high and every price: Price {
+    (low <= price <= high) == (not is_better(chosen, price, buys, sells, none))
+  }
+}
+
 // Whether a trade is all that its price allows, and no price is better. To have none is only best
 // if nothing trades at any price.
 pub spec fn is_best(trade: Trade?, buys: [Order], sells: [Order], last_price: Price?) -> Bool {
   chosen = trade else return every price: Price { volume_at(buys, sells, price) == 0 }
   chosen.volume == volume_at(buys, sells, chosen.price)
     and every other: Price { not is_better(other, chosen.price, buys, sells, last_price) }
+    and if last_price is none { is_middle(chosen.price, buys, sells) }
 }
 
 // Chooses among all prices in whole cents, and not just the limits. Minimums play no part here.
@@ -73,6 +96,8 @@ pub fn best_trade(buys: Queue, sells: Queue, last_price: Price?) -> Trade? {
   }
 
   price = if last_price is some(last) { last.clamp(low, high) } else { middle(low, high) }
+  prove are_tied_prices(low, high, price, buys.orders, sells.orders)
+  prove if last_price is none { price.units == (low.units + high.units) / 2 }
   Trade { price, volume }
 }
 
