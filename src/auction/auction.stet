@@ -1,10 +1,12 @@
 // The library's entry point, which clears a sealed auction at one price.
-part rules
+part rules, proofs
 
-import ./orders { Id, Lots, Order, Price, Side, total_lots }
-import ./pricing { Trade, best_trade, is_best }
-import ./queues { Queue }
-import ./rationing { ration }
+import ./orders {
+  Id, Lots, Order, Price, Side, are_distinct, at_limit, on_side, total_lots, willing_lots,
+}
+import ./pricing { Trade, best_trade, is_best, is_best_price, same_lots_same_price, volume_at }
+import ./queues { Queue, filter_keeps_distinct, keeps_time }
+import ./rationing { lots_ahead, ration, share_of }
 import ./sharing { is_even_handed }
 
 // `buys` and `sells` have every order that remains, even one that gets no lots, with the best limit
@@ -42,10 +44,18 @@ pub fn clear(orders: [Order], last_price: Price?) -> Outcome fails Refusal {
   // No order is lost, changed or listed twice.
   claim if succeeds { is_permutation(result.all_orders(), orders) }
 
+  // Each removal is the one that its try called for, at that try's price and share.
+  claim if succeeds { removals_are_due(result.removals, orders, last_price) }
+
+  // The fills are exactly what the orders that remain are due.
+  claim if succeeds { result.serves(remaining(orders, result.removals)) }
+
   if repeated_id(orders) is some(id) { fail :duplicate_id(id) }
   buys = Queue.of(:buy, orders) else fail :too_many_lots(:buy)
   sells = Queue.of(:sell, orders) else fail :too_many_lots(:sell)
-  settle(buys, sells, last_price)
+  outcome = settle(buys, sells, last_price, proof_only(orders))
+  proof no_order_is_lost(outcome, orders, last_price)
+  outcome
 }
 
 fn repeated_id(orders: [Order]) -> Id? {
@@ -65,32 +75,50 @@ fn repeated_id(orders: [Order]) -> Id? {
 }
 
 // Prices and rations again after each removal, until every minimum is met or nothing trades.
-fn settle(take buys: Queue, take sells: Queue, last_price: Price?) -> Outcome {
+fn settle(
+  take buys: Queue,
+  take sells: Queue,
+  last_price: Price?,
+  submitted: ProofOnly<[Order]>,
+) -> Outcome {
   require buys.side == :buy and sells.side == :sell
+  proved require are_queues_for(buys, sells, submitted)
   claim result.keeps_rules(last_price)
-  claim is_permutation(result.all_orders(), old buys.orders + old sells.orders)
+  claim result.serves(remaining(submitted, result.removals))
+  claim removals_are_due(result.removals, submitted, last_price)
 
   var removals = List<Removal>()
   while best_trade(buys, sells, last_price) is some(trade) {
     decreases buys.orders.size + sells.orders.size
-    invariant is_permutation(
-      buys.orders + sells.orders + removals.map(removal => removal.order),
-      old buys.orders + old sells.orders,
-    )
+    invariant removals_are_due(removals, submitted, last_price)
+    invariant are_queues_for(buys, sells, remaining(submitted, removals))
 
+    spec earlier = removals
+    spec book = remaining(submitted, removals)
+    proof shares_carry_over(buys, book, trade.volume)
+    proof shares_carry_over(sells, book, trade.volume)
+    proof price_carries_over(trade, buys.orders, sells.orders, book, last_price)
     bought = ration(buys, trade.volume)
     sold = ration(sells, trade.volume)
 
     // Only the crowded side has partial fills, so it doesn't matter which side is looked at first.
     if next_to_remove(buys.orders, bought) is some(at) {
+      proof removal_is_due(buys, bought, at, trade, book, last_price)
+      proof removal_keeps_queues(buys, sells, at, book)
       removals.push(Removal { order: buys.remove(at), price: trade.price, offered: bought[at] })
     } else if next_to_remove(sells.orders, sold) is some(at) {
+      proof removal_is_due(sells, sold, at, trade, book, last_price)
+      proof removal_keeps_queues(sells, buys, at, book)
       removals.push(Removal { order: sells.remove(at), price: trade.price, offered: sold[at] })
     } else {
       return Outcome { trade, buys: filled(buys, bought), sells: filled(sells, sold), removals }
     }
+
+    proof one_more_removal(earlier, removals[earlier.size], submitted, last_price)
   }
 
+  proof shares_carry_over(buys, remaining(submitted, removals), 0)
+  proof shares_carry_over(sells, remaining(submitted, removals), 0)
   Outcome { trade: none, buys: unfilled(buys), sells: unfilled(sells), removals }
 }
 

@@ -57,8 +57,17 @@ spec fn are_tied_prices(
 pub spec fn is_best(trade: Trade?, buys: [Order], sells: [Order], last_price: Price?) -> Bool {
   chosen = trade else return every price: Price { volume_at(buys, sells, price) == 0 }
   chosen.volume == volume_at(buys, sells, chosen.price)
-    and every other: Price { not is_better(other, chosen.price, buys, sells, last_price) }
-    and if last_price is none { is_middle(chosen.price, buys, sells) }
+    and is_best_price(chosen.price, buys, sells, last_price)
+}
+
+pub spec fn is_best_price(
+  chosen: Price,
+  buys: [Order],
+  sells: [Order],
+  last_price: Price?,
+) -> Bool {
+  (every other: Price { not is_better(other, chosen, buys, sells, last_price) })
+    and if last_price is none { is_middle(chosen, buys, sells) }
 }
 
 // Chooses among all prices in whole cents, and not just the limits. Minimums play no part here.
@@ -154,3 +163,22 @@ fn greatest_volume(buys: Queue, sells: Queue) -> Lots {
 }
 
 fn middle(low: Price, high: Price) -> Price { low + (high - low).div(2, :floor) }
+
+// The price doesn't depend on the order in which each side is listed.
+pub proof fn same_lots_same_price(
+  trade: Trade,
+  buys: [Order],
+  sells: [Order],
+  other_buys: [Order],
+  other_sells: [Order],
+  last_price: Price?,
+) {
+  require is_permutation(buys, other_buys), is_permutation(sells, other_sells)
+  require is_best(trade, buys, sells, last_price)
+  claim is_best(trade, other_buys, other_sells, last_price)
+
+  prove every price: Price {
+    willing_lots(buys, price) == willing_lots(other_buys, price)
+      and willing_lots(sells, price) == willing_lots(other_sells, price)
+  }
+}

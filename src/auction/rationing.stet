@@ -14,7 +14,7 @@ pub spec fn share_of(order: Order, rivals: [Order], volume: Int) -> Int {
   share_among(peers, peers.find(order) else -1, available)
 }
 
-spec fn lots_ahead(order: Order, rivals: [Order]) -> Int {
+pub spec fn lots_ahead(order: Order, rivals: [Order]) -> Int {
   rivals.sum(rival => if rival.beats(order) { rival.quantity } else { 0 })
 }
 

@@ -59,6 +59,65 @@ spec fn Outcome.keeps_rules(self, last_price: Price?) -> Bool {
     and every removal in @removals { removal.is_justified() }
 }
 
+// The book after some removals: the orders that are still in the auction, earliest first.
+spec fn remaining(submitted: [Order], removals: [Removal]) -> [Order] {
+  last = removals.last() else return submitted
+  remaining(submitted, removals[..removals.size - 1]).filter(order => order != last.order)
+}
+
+// The lots that an order is due when the book trades some volume.
+spec fn share_in(book: [Order], order: Order, volume: Int) -> Int {
+  opaque
+  share_of(order, on_side(book, order.side), volume)
+}
+
+// Whether this is what a try at the book calls for. The price is the best one, the order's share
+// is the one recorded, and it's short. No short order on either side has a larger minimum, and none
+// with the same minimum came later.
+spec fn Removal.is_due(self, book: [Order], last_price: Price?) -> Bool {
+  opaque
+  buys = on_side(book, :buy)
+  sells = on_side(book, :sell)
+  volume = volume_at(buys, sells, @price)
+  book.has(@order)
+    and is_best_price(@price, buys, sells, last_price)
+    and @offered == share_in(book, @order, volume)
+    and 0 < @offered < @order.minimum
+    and every other in book {
+      if 0 < share_in(book, other, volume) < other.minimum {
+        other.minimum < @order.minimum
+          or other.minimum == @order.minimum and not appears_before(book, @order, other)
+      }
+    }
+}
+
+// Each removal is judged by the book that the ones before it left.
+spec fn removals_are_due(removals: [Removal], submitted: [Order], last_price: Price?) -> Bool {
+  opaque
+  every at, removal in removals {
+    removal.is_due(remaining(submitted, removals[..at]), last_price)
+  }
+}
+
+// Whether a list has one side of the book, with the best limit first and equal limits by time.
+spec fn lists_side(listed: [Order], side: Side, book: [Order]) -> Bool {
+  opaque
+  is_permutation(listed, on_side(book, side))
+    and keeps_time(listed, on_side(book, side))
+    and every j in 0..listed.size {
+      every i in 0..j { not listed[j].beats(listed[i]) }
+    }
+}
+
+// Every order in the book is listed in its place, with its share.
+spec fn Outcome.serves(self, book: [Order]) -> Bool {
+  volume = if @trade is some(trade) { trade.volume } else { 0 }
+  lists_side(orders_in(@buys), :buy, book)
+    and lists_side(orders_in(@sells), :sell, book)
+    and (every fill in @buys { fill.lots == share_in(book, fill.order, volume) })
+    and (every fill in @sells { fill.lots == share_in(book, fill.order, volume) })
+}
+
 spec fn Outcome.all_orders(self) -> [Order] {
   orders_in(@buys) + orders_in(@sells) + @removals.map(removal => removal.order)
 }
@@ -70,5 +129,5 @@ spec fn has_repeated_id(orders: [Order]) -> Bool {
 }
 
 spec fn has_too_many_lots(orders: [Order], side: Side) -> Bool {
-  total_lots(orders.filter(order => order.side == side)) > Int.max_value()
+  total_lots(on_side(orders, side)) > Int.max_value()
 }

@@ -1,0 +1,275 @@
+// Lemmas that carry what's proved of the queues over to the book, which the rules are about.
+part of auction
+
+spec fn are_queues_for(buys: Queue, sells: Queue, book: [Order]) -> Bool {
+  are_distinct(book)
+    and lists_side(buys.orders, :buy, book)
+    and lists_side(sells.orders, :sell, book)
+}
+
+proof fn shares_carry_over(queue: Queue, book: [Order], volume: Int) {
+  require are_distinct(book), lists_side(queue.orders, queue.side, book)
+  claim are_distinct(queue.orders)
+  claim every order in queue.orders {
+    share_of(order, queue.orders, volume) == share_in(book, order, volume)
+  } by {
+    prove lots_ahead(order, queue.orders) == lots_ahead(order, on_side(book, queue.side))
+    unfold share_of(order, queue.orders, volume)
+    unfold share_of(order, on_side(book, queue.side), volume)
+  }
+
+  claim if volume == 0 {
+    every order in queue.orders { share_in(book, order, volume) == 0 }
+  }
+
+  unfold lists_side(queue.orders, queue.side, book)
+  filter_keeps_distinct(book, order => order.side == queue.side)
+}
+
+proof fn filters_commute(orders: [Order], f: fn(Order) -> Bool, g: fn(Order) -> Bool) {
+  claim orders.filter(f).filter(g) == orders.filter(g).filter(f)
+}
+
+proof fn dropping_keeps_list(listed: [Order], side: Side, book: [Order], gone: Order) {
+  require lists_side(listed, side, book)
+
+  spec rest = listed.filter(order => order != gone)
+  spec own = on_side(book.filter(order => order != gone), side)
+  claim is_permutation(rest, own) and keeps_time(rest, own)
+
+  unfold lists_side(listed, side, book)
+  filters_commute(book, order => order != gone, order => order.side == side)
+  permutation_filter(listed, on_side(book, side), order => order != gone)
+  prove every limit: Price { at_limit(rest, limit) == at_limit(own, limit) } by {
+    filters_commute(listed, order => order != gone, order => order.limit == limit)
+    filters_commute(on_side(book, side), order => order != gone, order => order.limit == limit)
+  }
+}
+
+proof fn removal_keeps_queues(own: Queue, other: Queue, at: Int, book: [Order]) {
+  require are_distinct(book),
+    are_distinct(own.orders),
+    lists_side(own.orders, own.side, book),
+    lists_side(other.orders, other.side, book)
+  require own.side != other.side, 0 <= at < own.orders.size
+
+  spec gone = own.orders[at]
+  spec rest = book.filter(order => order != gone)
+  claim are_distinct(rest)
+  claim lists_side(own.orders.without(at), own.side, rest)
+  claim lists_side(other.orders, other.side, rest)
+
+  filter_keeps_distinct(book, order => order != gone)
+  dropping_keeps_list(own.orders, own.side, book, gone)
+  dropping_keeps_list(other.orders, other.side, book, gone)
+  filter_all(other.orders, order => order != gone)
+  dropping_takes_one(own.orders, at)
+  unfold lists_side(own.orders.without(at), own.side, rest)
+  unfold lists_side(other.orders, other.side, rest)
+}
+
+proof fn price_carries_over(
+  trade: Trade,
+  buys: [Order],
+  sells: [Order],
+  book: [Order],
+  last_price: Price?,
+) {
+  require lists_side(buys, :buy, book),
+    lists_side(sells, :sell, book),
+    is_best(trade, buys, sells, last_price)
+  claim is_best(trade, on_side(book, :buy), on_side(book, :sell), last_price)
+
+  same_lots_same_price(trade, buys, sells, on_side(book, :buy), on_side(book, :sell), last_price)
+}
+
+spec fn is_partly_filled(book: [Order], order: Order, volume: Int) -> Bool {
+  0 < share_in(book, order, volume) < order.quantity
+}
+
+// The lots run out at a partly filled order's limit.
+proof fn partly_filled_is_marginal(book: [Order], order: Order, volume: Int) {
+  require is_partly_filled(book, order, volume)
+
+  spec rivals = on_side(book, order.side)
+  claim lots_ahead(order, rivals) < volume < willing_lots(rivals, order.limit)
+
+  unfold share_in(book, order, volume)
+  unfold share_of(order, rivals, volume)
+  prove every rival in rivals { rival.side == order.side }
+  prove lots_ahead(order, rivals) + total_lots(at_limit(rivals, order.limit))
+    == willing_lots(rivals, order.limit)
+}
+
+proof fn partly_filled_side_is_crowded(book: [Order], order: Order, price: Price, volume: Int) {
+  spec rivals = on_side(book, order.side)
+
+  require is_partly_filled(book, order, volume), volume <= willing_lots(rivals, price)
+
+  claim volume < willing_lots(rivals, price)
+
+  partly_filled_is_marginal(book, order, volume)
+  prove every rival in rivals { rival.side == order.side }
+  if order.accepts(price) {
+    prove willing_lots(rivals, order.limit) <= willing_lots(rivals, price)
+  } else {
+    prove willing_lots(rivals, price) <= lots_ahead(order, rivals)
+  }
+}
+
+// Orders that are partly filled are all on one side, at one limit. So the two sides are never short
+// at once, and the queue has the short orders by time.
+proof fn partly_filled_are_peers(book: [Order], a: Order, b: Order, price: Price) {
+  spec volume = volume_at(on_side(book, :buy), on_side(book, :sell), price)
+
+  require is_partly_filled(book, a, volume), is_partly_filled(book, b, volume)
+
+  claim a.side == b.side and a.limit == b.limit
+
+  partly_filled_side_is_crowded(book, a, price, volume)
+  partly_filled_side_is_crowded(book, b, price, volume)
+  prove a.side == b.side
+  partly_filled_is_marginal(book, a, volume)
+  partly_filled_is_marginal(book, b, volume)
+  spec rivals = on_side(book, a.side)
+  prove every rival in rivals { rival.side == a.side }
+  prove if a.beats(b) { willing_lots(rivals, a.limit) <= lots_ahead(b, rivals) }
+  prove if b.beats(a) { willing_lots(rivals, b.limit) <= lots_ahead(a, rivals) }
+}
+
+proof fn filter_keeps_order(orders: [Order], a: Order, b: Order, keep: fn(Order) -> Bool) {
+  require keep(a), keep(b)
+  claim appears_before(orders.filter(keep), a, b) == appears_before(orders, a, b)
+}
+
+proof fn peers_are_listed_by_time(listed: [Order], book: [Order], a: Order, b: Order) {
+  require lists_side(listed, a.side, book), a.side == b.side, a.limit == b.limit
+  claim appears_before(listed, a, b) == appears_before(book, a, b)
+
+  spec side = a.side
+  spec limit = a.limit
+  unfold lists_side(listed, side, book)
+  prove at_limit(listed, limit) == at_limit(on_side(book, side), limit)
+  filter_keeps_order(book, a, b, order => order.side == side)
+  filter_keeps_order(on_side(book, side), a, b, order => order.limit == limit)
+  filter_keeps_order(listed, a, b, order => order.limit == limit)
+}
+
+proof fn lists_its_side(listed: [Order], side: Side, book: [Order], order: Order) {
+  require lists_side(listed, side, book)
+  claim listed.has(order) == (book.has(order) and order.side == side)
+
+  unfold lists_side(listed, side, book)
+}
+
+proof fn removal_is_due(
+  queue: Queue,
+  shares: [Lots],
+  at: Int,
+  trade: Trade,
+  book: [Order],
+  last_price: Price?,
+) {
+  spec orders = queue.orders
+
+  require are_distinct(orders), lists_side(orders, queue.side, book)
+  require is_best(trade, on_side(book, :buy), on_side(book, :sell), last_price)
+  require shares.size == orders.size, 0 <= at < orders.size, 0 < shares[at] < orders[at].minimum
+  require every i, order in orders { shares[i] == share_in(book, order, trade.volume) }
+  require every i, order in orders {
+    if 0 < shares[i] < order.minimum { (order.minimum, i) <= (orders[at].minimum, at) }
+  }
+
+  spec removal = Removal { order: orders[at], price: trade.price, offered: shares[at] }
+  claim removal.is_due(book, last_price)
+
+  spec gone = orders[at]
+  lists_its_side(orders, queue.side, book, gone)
+  prove every other in book {
+    if 0 < share_in(book, other, trade.volume) < other.minimum {
+      other.minimum < gone.minimum
+        or other.minimum == gone.minimum and not appears_before(book, gone, other)
+    }
+  } by {
+    partly_filled_are_peers(book, gone, other, trade.price)
+    lists_its_side(orders, queue.side, book, other)
+    peers_are_listed_by_time(orders, book, gone, other)
+  }
+
+  unfold removal.is_due(book, last_price)
+}
+
+proof fn one_more_removal(
+  removals: [Removal],
+  next: Removal,
+  submitted: [Order],
+  last_price: Price?,
+) {
+  require removals_are_due(removals, submitted, last_price),
+    next.is_due(remaining(submitted, removals), last_price)
+  claim removals_are_due(removals + [next], submitted, last_price)
+
+  prove every at in 0..=removals.size { (removals + [next])[..at] == removals[..at] }
+
+  unfold removals_are_due(removals, submitted, last_price)
+  unfold removals_are_due(removals + [next], submitted, last_price)
+}
+
+proof fn dropping_takes_one(book: [Order], at: Int) {
+  require are_distinct(book), 0 <= at < book.size
+
+  spec gone = book[at]
+  claim book.filter(order => order != gone) == book.without(at)
+
+  filter_all(book[..at], order => order != gone)
+  filter_all(book[at + 1..], order => order != gone)
+  prove book == book[..at] + [gone] + book[at + 1..]
+}
+
+proof fn moving_keeps_all(book: [Order], at: Int, removed: [Order], submitted: [Order]) {
+  require 0 <= at < book.size, is_permutation(book + removed, submitted)
+  claim is_permutation(book.without(at) + (removed + [book[at]]), submitted)
+}
+
+proof fn removals_are_the_rest(removals: [Removal], submitted: [Order], last_price: Price?) {
+  require are_distinct(submitted), removals_are_due(removals, submitted, last_price)
+  claim are_distinct(remaining(submitted, removals))
+  claim is_permutation(
+    remaining(submitted, removals) + removals.map(removal => removal.order),
+    submitted,
+  )
+
+  if removals.last() is some(last) {
+    spec earlier = removals[..removals.size - 1]
+    spec book = remaining(submitted, earlier)
+    unfold removals_are_due(removals, submitted, last_price)
+    prove every at in 0..=earlier.size { earlier[..at] == removals[..at] }
+    unfold removals_are_due(earlier, submitted, last_price)
+    removals_are_the_rest(earlier, submitted, last_price)
+    prove last.is_due(book, last_price)
+    prove book.has(last.order) by { unfold last.is_due(book, last_price) }
+    if book.find(last.order) is some(at) {
+      dropping_takes_one(book, at)
+      moving_keeps_all(book, at, earlier.map(removal => removal.order), submitted)
+    }
+
+    prove removals.map(removal => removal.order)
+      == earlier.map(removal => removal.order) + [last.order]
+  }
+}
+
+proof fn no_order_is_lost(outcome: Outcome, submitted: [Order], last_price: Price?) {
+  spec book = remaining(submitted, outcome.removals)
+
+  require are_distinct(submitted),
+    removals_are_due(outcome.removals, submitted, last_price),
+    outcome.serves(book)
+
+  claim is_permutation(outcome.all_orders(), submitted)
+
+  removals_are_the_rest(outcome.removals, submitted, last_price)
+  unfold lists_side(orders_in(outcome.buys), :buy, book)
+  unfold lists_side(orders_in(outcome.sells), :sell, book)
+  prove is_permutation(on_side(book, :buy) + on_side(book, :sell), book)
+  prove is_permutation(orders_in(outcome.buys) + orders_in(outcome.sells), book)
+}
