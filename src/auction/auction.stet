@@ -47,6 +47,15 @@ pub fn clear(orders: [Order], last_price: Price?) -> Outcome fails Refusal {
   // Each removal is the one that its try called for, at that try's price and share.
   claim if succeeds { removals_are_due(result.removals, orders, last_price) }
 
+  // Nobody is removed while there's enough to go round at their limit.
+  claim if succeeds {
+    every at, removal in result.removals {
+      is_crowded_out(removal.order, remaining(orders, result.removals[..at]))
+    }
+  } by {
+    removal_is_crowded_out(result.removals, at, orders, last_price)
+  }
+
   // The fills are exactly what the orders that remain are due.
   claim if succeeds { result.serves(remaining(orders, result.removals)) }
 

@@ -199,6 +199,25 @@ proof fn removal_is_due(
   unfold removal.is_due(book, last_price)
 }
 
+proof fn removal_is_crowded_out(
+  removals: [Removal],
+  at: Int,
+  submitted: [Order],
+  last_price: Price?,
+) {
+  require removals_are_due(removals, submitted, last_price), 0 <= at < removals.size
+
+  spec book = remaining(submitted, removals[..at])
+  claim is_crowded_out(removals[at].order, book)
+
+  spec removal = removals[at]
+  spec volume = volume_at(on_side(book, :buy), on_side(book, :sell), removal.price)
+  prove removal.is_due(book, last_price)
+  unfold removal.is_due(book, last_price)
+  partly_filled_is_marginal(book, removal.order, volume)
+  prove volume_at(on_side(book, :buy), on_side(book, :sell), removal.order.limit) <= volume
+}
+
 proof fn one_more_removal(
   removals: [Removal],
   next: Removal,

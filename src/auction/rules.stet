@@ -99,6 +99,17 @@ spec fn removals_are_due(removals: [Removal], submitted: [Order], last_price: Pr
   }
 }
 
+// Whether the other side has too few lots, at an order's own limit, to fill it along with all who
+// offer as good a price. This doesn't depend on how the price or the shares are chosen.
+spec fn is_crowded_out(order: Order, book: [Order]) -> Bool {
+  demand = willing_lots(on_side(book, :buy), order.limit)
+  supply = willing_lots(on_side(book, :sell), order.limit)
+  match order.side {
+    :buy => demand > supply
+    :sell => supply > demand
+  }
+}
+
 // Whether a list has one side of the book, with the best limit first and equal limits by time.
 spec fn lists_side(listed: [Order], side: Side, book: [Order]) -> Bool {
   opaque
