@@ -5,7 +5,7 @@ import ./orders {
   Id, Lots, Order, Price, Side, are_distinct, at_limit, on_side, total_lots, willing_lots,
 }
 import ./pricing { Trade, best_trade, is_best, is_best_price, same_lots_same_price, volume_at }
-import ./queues { Queue, filter_keeps_distinct, keeps_time }
+import ./queues { Queue, keeps_time }
 import ./rationing { lots_ahead, ration, share_of }
 import ./sharing { is_even_handed }
 
@@ -84,6 +84,7 @@ fn repeated_id(orders: [Order]) -> Id? {
 }
 
 // Prices and rations again after each removal, until every minimum is met or nothing trades.
+// `submitted` is only for the claims, and isn't passed when the program runs.
 fn settle(
   take buys: Queue,
   take sells: Queue,

@@ -122,10 +122,16 @@ fn greatest_volume(buys: Queue, sells: Queue) -> Lots {
   while next_buy < buys.orders.size and next_sell < sells.orders.size {
     invariant bought == total_lots(buys.orders[..next_buy])
     invariant sold == total_lots(sells.orders[..next_sell])
+
+    // Neither side gets ahead of the other by more than the other's next order.
     invariant next_buy < buys.orders.size and sold <= bought + buys.orders[next_buy].quantity
       or sold <= bought
+
+    // The same, the other way round.
     invariant next_sell < sells.orders.size and bought <= sold + sells.orders[next_sell].quantity
       or bought <= sold
+
+    // So all that's been counted can trade at the witness.
     invariant volume_at(buys.orders, sells.orders, witness) >= max(bought, sold)
 
     buy = buys.orders[next_buy]

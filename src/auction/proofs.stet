@@ -7,15 +7,12 @@ spec fn are_queues_for(buys: Queue, sells: Queue, book: [Order]) -> Bool {
     and lists_side(sells.orders, :sell, book)
 }
 
+// An order's share is the same whether it's worked out from its queue or from the book.
 proof fn shares_carry_over(queue: Queue, book: [Order], volume: Int) {
   require are_distinct(book), lists_side(queue.orders, queue.side, book)
   claim are_distinct(queue.orders)
   claim every order in queue.orders {
     share_of(order, queue.orders, volume) == share_in(book, order, volume)
-  } by {
-    prove lots_ahead(order, queue.orders) == lots_ahead(order, on_side(book, queue.side))
-    unfold share_of(order, queue.orders, volume)
-    unfold share_of(order, on_side(book, queue.side), volume)
   }
 
   claim if volume == 0 {
@@ -23,7 +20,6 @@ proof fn shares_carry_over(queue: Queue, book: [Order], volume: Int) {
   }
 
   unfold lists_side(queue.orders, queue.side, book)
-  filter_keeps_distinct(book, order => order.side == queue.side)
 }
 
 proof fn filters_commute(orders: [Order], f: fn(Order) -> Bool, g: fn(Order) -> Bool) {
@@ -37,15 +33,13 @@ proof fn dropping_keeps_list(listed: [Order], side: Side, book: [Order], gone: O
   spec own = on_side(book.filter(order => order != gone), side)
   claim is_permutation(rest, own) and keeps_time(rest, own)
 
-  unfold lists_side(listed, side, book)
   filters_commute(book, order => order != gone, order => order.side == side)
-  permutation_filter(listed, on_side(book, side), order => order != gone)
   prove every limit: Price { at_limit(rest, limit) == at_limit(own, limit) } by {
-    filters_commute(listed, order => order != gone, order => order.limit == limit)
     filters_commute(on_side(book, side), order => order != gone, order => order.limit == limit)
   }
 }
 
+// After a removal, the two queues list what's left of the book.
 proof fn removal_keeps_queues(own: Queue, other: Queue, at: Int, book: [Order]) {
   require are_distinct(book),
     are_distinct(own.orders),
@@ -59,13 +53,9 @@ proof fn removal_keeps_queues(own: Queue, other: Queue, at: Int, book: [Order]) 
   claim lists_side(own.orders.without(at), own.side, rest)
   claim lists_side(other.orders, other.side, rest)
 
-  filter_keeps_distinct(book, order => order != gone)
   dropping_keeps_list(own.orders, own.side, book, gone)
   dropping_keeps_list(other.orders, other.side, book, gone)
-  filter_all(other.orders, order => order != gone)
   dropping_takes_one(own.orders, at)
-  unfold lists_side(own.orders.without(at), own.side, rest)
-  unfold lists_side(other.orders, other.side, rest)
 }
 
 proof fn price_carries_over(
@@ -95,12 +85,9 @@ proof fn partly_filled_is_marginal(book: [Order], order: Order, volume: Int) {
   claim lots_ahead(order, rivals) < volume < willing_lots(rivals, order.limit)
 
   unfold share_in(book, order, volume)
-  unfold share_of(order, rivals, volume)
-  prove every rival in rivals { rival.side == order.side }
-  prove lots_ahead(order, rivals) + total_lots(at_limit(rivals, order.limit))
-    == willing_lots(rivals, order.limit)
 }
 
+// A side with a partly filled order wants more than the volume.
 proof fn partly_filled_side_is_crowded(book: [Order], order: Order, price: Price, volume: Int) {
   spec rivals = on_side(book, order.side)
 
@@ -109,12 +96,6 @@ proof fn partly_filled_side_is_crowded(book: [Order], order: Order, price: Price
   claim volume < willing_lots(rivals, price)
 
   partly_filled_is_marginal(book, order, volume)
-  prove every rival in rivals { rival.side == order.side }
-  if order.accepts(price) {
-    prove willing_lots(rivals, order.limit) <= willing_lots(rivals, price)
-  } else {
-    prove willing_lots(rivals, price) <= lots_ahead(order, rivals)
-  }
 }
 
 // Orders that are partly filled are all on one side, at one limit. So the two sides are never short
@@ -132,7 +113,6 @@ proof fn partly_filled_are_peers(book: [Order], a: Order, b: Order, price: Price
   partly_filled_is_marginal(book, a, volume)
   partly_filled_is_marginal(book, b, volume)
   spec rivals = on_side(book, a.side)
-  prove every rival in rivals { rival.side == a.side }
   prove if a.beats(b) { willing_lots(rivals, a.limit) <= lots_ahead(b, rivals) }
   prove if b.beats(a) { willing_lots(rivals, b.limit) <= lots_ahead(a, rivals) }
 }
@@ -148,20 +128,16 @@ proof fn peers_are_listed_by_time(listed: [Order], book: [Order], a: Order, b: O
 
   spec side = a.side
   spec limit = a.limit
-  unfold lists_side(listed, side, book)
-  prove at_limit(listed, limit) == at_limit(on_side(book, side), limit)
   filter_keeps_order(book, a, b, order => order.side == side)
   filter_keeps_order(on_side(book, side), a, b, order => order.limit == limit)
-  filter_keeps_order(listed, a, b, order => order.limit == limit)
 }
 
 proof fn lists_its_side(listed: [Order], side: Side, book: [Order], order: Order) {
   require lists_side(listed, side, book)
   claim listed.has(order) == (book.has(order) and order.side == side)
-
-  unfold lists_side(listed, side, book)
 }
 
+// The order that's first to go from its own queue is the first to go from the whole book.
 proof fn removal_is_due(
   queue: Queue,
   shares: [Lots],
@@ -184,7 +160,6 @@ proof fn removal_is_due(
   claim removal.is_due(book, last_price)
 
   spec gone = orders[at]
-  lists_its_side(orders, queue.side, book, gone)
   prove every other in book {
     if 0 < share_in(book, other, trade.volume) < other.minimum {
       other.minimum < gone.minimum
@@ -195,8 +170,6 @@ proof fn removal_is_due(
     lists_its_side(orders, queue.side, book, other)
     peers_are_listed_by_time(orders, book, gone, other)
   }
-
-  unfold removal.is_due(book, last_price)
 }
 
 proof fn removal_is_crowded_out(
@@ -213,9 +186,7 @@ proof fn removal_is_crowded_out(
   spec removal = removals[at]
   spec volume = volume_at(on_side(book, :buy), on_side(book, :sell), removal.price)
   prove removal.is_due(book, last_price)
-  unfold removal.is_due(book, last_price)
   partly_filled_is_marginal(book, removal.order, volume)
-  prove volume_at(on_side(book, :buy), on_side(book, :sell), removal.order.limit) <= volume
 }
 
 proof fn one_more_removal(
@@ -227,11 +198,6 @@ proof fn one_more_removal(
   require removals_are_due(removals, submitted, last_price),
     next.is_due(remaining(submitted, removals), last_price)
   claim removals_are_due(removals + [next], submitted, last_price)
-
-  prove every at in 0..=removals.size { (removals + [next])[..at] == removals[..at] }
-
-  unfold removals_are_due(removals, submitted, last_price)
-  unfold removals_are_due(removals + [next], submitted, last_price)
 }
 
 proof fn dropping_takes_one(book: [Order], at: Int) {
@@ -239,10 +205,6 @@ proof fn dropping_takes_one(book: [Order], at: Int) {
 
   spec gone = book[at]
   claim book.filter(order => order != gone) == book.without(at)
-
-  filter_all(book[..at], order => order != gone)
-  filter_all(book[at + 1..], order => order != gone)
-  prove book == book[..at] + [gone] + book[at + 1..]
 }
 
 proof fn moving_keeps_all(book: [Order], at: Int, removed: [Order], submitted: [Order]) {
@@ -250,6 +212,7 @@ proof fn moving_keeps_all(book: [Order], at: Int, removed: [Order], submitted: [
   claim is_permutation(book.without(at) + (removed + [book[at]]), submitted)
 }
 
+// Each removal moves exactly one order out of the book.
 proof fn removals_are_the_rest(removals: [Removal], submitted: [Order], last_price: Price?) {
   require are_distinct(submitted), removals_are_due(removals, submitted, last_price)
   claim are_distinct(remaining(submitted, removals))
@@ -287,8 +250,4 @@ proof fn no_order_is_lost(outcome: Outcome, submitted: [Order], last_price: Pric
   claim is_permutation(outcome.all_orders(), submitted)
 
   removals_are_the_rest(outcome.removals, submitted, last_price)
-  unfold lists_side(orders_in(outcome.buys), :buy, book)
-  unfold lists_side(orders_in(outcome.sells), :sell, book)
-  prove is_permutation(on_side(book, :buy) + on_side(book, :sell), book)
-  prove is_permutation(orders_in(outcome.buys) + orders_in(outcome.sells), book)
 }

@@ -90,7 +90,7 @@ pub proof fn unwilling_from(queue: Queue, at: Int, price: Price) {
   claim willing_lots(queue.orders, price) <= total_lots(queue.orders[..at])
 }
 
-pub proof fn filter_keeps_distinct(orders: [Order], keep: fn(Order) -> Bool) {
+proof fn filter_keeps_distinct(orders: [Order], keep: fn(Order) -> Bool) {
   require are_distinct(orders)
   claim are_distinct(orders.filter(keep))
 }
@@ -113,6 +113,7 @@ proof fn filter_keeps_pairs(
   claim orders.filter(keep).strictly_sorted(before)
 }
 
+// Both lists have a limit's orders sorted by time, and there's only one way to do that.
 proof fn ties_in_order(listed: [Order], submitted: [Order], limit: Price) {
   require are_distinct(submitted), is_permutation(listed, submitted)
   require every j in 0..listed.size {
@@ -122,8 +123,6 @@ proof fn ties_in_order(listed: [Order], submitted: [Order], limit: Price) {
   }
 
   claim at_limit(listed, limit) == at_limit(submitted, limit)
-
-  prove every at, order in submitted { time_of(order, submitted) == at }
 
   filter_keeps_pairs(
     listed,
@@ -135,7 +134,6 @@ proof fn ties_in_order(listed: [Order], submitted: [Order], limit: Price) {
     order => order.limit == limit,
     (a, b) => time_of(a, submitted) < time_of(b, submitted),
   )
-  permutation_filter(listed, submitted, order => order.limit == limit)
   permutation_sorted(
     at_limit(listed, limit),
     at_limit(submitted, limit),

@@ -88,6 +88,7 @@ spec fn is_boundary(orders: [Order], at: Int) -> Bool {
   }
 }
 
+// These three say what's due ahead of the limit where the lots run out, behind it, and at it.
 proof fn filled_ahead(queue: Queue, start: Int, at: Int, volume: Int) {
   spec orders = queue.orders
 
@@ -98,11 +99,8 @@ proof fn filled_ahead(queue: Queue, start: Int, at: Int, volume: Int) {
   spec order = orders[at]
   prove lots_ahead(order, orders) == lots_ahead(order, orders[..start])
   prove at_limit(orders[start..], order.limit).size == 0
-  prove total_lots(at_limit(orders, order.limit))
-    == total_lots(at_limit(orders[..start], order.limit))
   prove lots_ahead(order, orders[..start]) + total_lots(at_limit(orders[..start], order.limit))
     <= total_lots(orders[..start])
-  unfold share_of(order, orders, volume)
 }
 
 proof fn nothing_behind(queue: Queue, end: Int, at: Int, volume: Int) {
@@ -113,7 +111,6 @@ proof fn nothing_behind(queue: Queue, end: Int, at: Int, volume: Int) {
   claim share_of(orders[at], orders, volume) == 0
 
   prove lots_ahead(orders[at], orders) >= total_lots(orders[..end])
-  unfold share_of(orders[at], orders, volume)
 }
 
 proof fn shared_between(queue: Queue, start: Int, end: Int, at: Int, volume: Int) {
@@ -132,11 +129,8 @@ proof fn shared_between(queue: Queue, start: Int, end: Int, at: Int, volume: Int
 
   spec order = orders[at]
   prove lots_ahead(order, orders) == total_lots(orders[..start])
-  prove at_limit(orders[..start], order.limit).size == 0
   prove at_limit(orders[end..], order.limit).size == 0
   prove at_limit(orders[start..end], order.limit) == orders[start..end]
-  prove orders == orders[..start] + orders[start..end] + orders[end..]
   prove at_limit(orders, order.limit) == orders[start..end]
   prove orders[start..end].find(order) == at - start
-  unfold share_of(order, orders, volume)
 }

@@ -79,6 +79,7 @@ pub fn share_by_size(orders: [Order], lots: Lots) -> List<Lots> {
   shares
 }
 
+// Gives one more lot to each of the orders that are first in line.
 fn give_odd_lots(edit shares: List<Lots>, losses: [Int], odd_lots: Int) {
   proved require shares.size == losses.size and 0 <= odd_lots < losses.size
   proved require shares.sum() + odd_lots <= Int.max_value()
@@ -92,7 +93,6 @@ fn give_odd_lots(edit shares: List<Lots>, losses: [Int], odd_lots: Int) {
   var spare = odd_lots - losses.count(loss => loss > cutoff)
   spec first_spare = spare
   for at, loss in losses {
-    invariant shares.size == losses.size
     invariant spare == max(first_spare - losses[..at].count(other => other == cutoff), 0)
     invariant shares.sum()
       == (old shares).sum() + losses[..at].count(other => other > cutoff) + first_spare - spare
@@ -126,6 +126,7 @@ fn nth_greatest(values: [Int], n: Int) -> Int {
   ascending[at]
 }
 
+// In line, the losses above a cutoff come first, then those at it by time, and then the rest.
 proof fn place_by_cutoff(losses: [Int], at: Int, cutoff: Int) {
   require 0 <= at < losses.size
 
@@ -140,6 +141,7 @@ proof fn place_by_cutoff(losses: [Int], at: Int, cutoff: Int) {
   }
 }
 
+// Each order loses less than a lot by rounding, so there are fewer odd lots than orders.
 proof fn rounding_adds_up(orders: [Order], lots: Int, wanted: Int) {
   require lots >= 0 and wanted > 0
 
@@ -155,15 +157,9 @@ proof fn shares_are_even_handed(peers: [Order], i: Int, j: Int, lots: Int) {
   spec wanted = total_lots(peers)
   spec losses = peers.map(peer => lots * peer.quantity % wanted)
   place_by_cutoff(losses, i, losses[j])
-  place_by_cutoff(losses, j, losses[i])
   prove if losses[i] >= losses[j] {
     place_in_line(losses, i) <= place_in_line(losses, j)
   } else {
     place_in_line(losses, i) >= place_in_line(losses, j)
   }
-
-  scaling_keeps_order(peers[i].quantity, peers[j].quantity, lots)
-  scaling_keeps_order(lots * peers[i].quantity / wanted, lots * peers[j].quantity / wanted, wanted)
-  unfold share_among(peers, i, lots)
-  unfold share_among(peers, j, lots)
 }
