@@ -55,27 +55,8 @@ pub fn share_by_size(orders: [Order], lots: Lots) -> List<Lots> {
   wanted = orders.sum(order => Int(order.quantity))
   var shares = orders.map(order => Lots(i128(lots) * order.quantity / wanted))
   losses = orders.map(order => Int(i128(lots) * order.quantity % wanted))
-  proof rounding_adds_up(orders, lots, wanted)
-  prove wanted == total_lots(orders)
-  prove shares.sum() == orders.sum(order => lots * order.quantity / wanted)
-  prove losses == orders.map(order => lots * order.quantity % wanted)
-  prove 0 <= shares.sum() <= lots
-  prove every at, order in orders { shares[at] == lots * order.quantity / wanted }
-  prove every at, order in orders { shares[at] <= order.quantity }
-  prove if lots < wanted {
-    every at, order in orders { shares[at] < order.quantity }
-  }
-
-  prove if lots == wanted { shares.sum() == lots }
-  odd_lots = lots - shares.sum()
-  prove every at in 0..orders.size {
-    share_among(orders, at, lots)
-      == shares[at] + if place_in_line(losses, at) < odd_lots { 1 } else { 0 }
-  } by {
-    unfold share_among(orders, at, lots)
-  }
-
-  give_odd_lots(edit shares, losses, odd_lots)
+  proof only_odd_lots_are_left(orders, lots, shares, losses)
+  give_odd_lots(edit shares, losses, lots - shares.sum())
   shares
 }
 
@@ -148,6 +129,35 @@ proof fn rounding_adds_up(orders: [Order], lots: Int, wanted: Int) {
   spec lost =
     lots * total_lots(orders) - wanted * orders.sum(order => lots * order.quantity / wanted)
   claim 0 <= lost <= (wanted - 1) * orders.size
+}
+
+// After rounding down, each order has all of its share but an odd lot, and has room for one.
+proof fn only_odd_lots_are_left(orders: [Order], lots: Int, shares: [Lots], losses: [Int]) {
+  spec wanted = total_lots(orders)
+
+  require 0 < lots <= wanted, shares.size == orders.size
+  require every at, order in orders { shares[at] == lots * order.quantity / wanted }
+  require losses == orders.map(order => lots * order.quantity % wanted)
+
+  spec odd_lots = lots - shares.sum()
+  claim 0 <= odd_lots < orders.size and odd_lots <= lots
+  claim if lots < wanted {
+    every at, order in orders { shares[at] < order.quantity }
+  }
+
+  claim if lots == wanted {
+    odd_lots == 0 and every at, order in orders { shares[at] == order.quantity }
+  }
+
+  claim every at in 0..orders.size {
+    share_among(orders, at, lots)
+      == shares[at] + if place_in_line(losses, at) < odd_lots { 1 } else { 0 }
+  } by {
+    unfold share_among(orders, at, lots)
+  }
+
+  rounding_adds_up(orders, lots, wanted)
+  prove shares.sum() == orders.sum(order => lots * order.quantity / wanted)
 }
 
 proof fn shares_are_even_handed(peers: [Order], i: Int, j: Int, lots: Int) {
