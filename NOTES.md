@@ -20,7 +20,13 @@
 4. Among the orders that remain, better prices fill completely before worse ones get anything.
 5. No other price would trade more among the orders that remain. Ties go to the least leftover
    demand, and then to the price closest to last week's.
-6. No order is lost or counted twice, and one is only removed for a share below its minimum.
+6. No order is lost or counted twice, and one is only removed for a share below its minimum. The
+   removal records the price and the share of the try that it came from.
+7. Of the orders that are short at a try, the one with the largest minimum is removed, or the latest
+   of those that tie.
+8. Orders at one limit share by size, and then by time.
+9. Each row of the file reaches the library as written and in its place, and the report shows every
+   fill and removal that the library returns.
 
 ## Other rules that a user would notice
 - A removed order never comes back, even if later removals would have made room for it.
@@ -28,6 +34,8 @@
 - One run is one auction of one material. Nothing is saved, so last week's price has to be given.
 - Ids are compared exactly, so `Ann` and `ann` are two orders. A member may be on both sides, under
   different ids.
+- The report shows a control character in an id as U+FFFD, and leaves out direction marks. So two
+  ids that differ only in those, or in other invisible characters, look the same there.
 - One bad row refuses the whole file, since leaving an order out could change everybody's price.
 - An unknown column is refused, so that a misspelled `minimum` isn't ignored.
 - Headings may be in any order and any case. Spaces around a cell, and blank rows, are ignored.

@@ -69,20 +69,42 @@ test "a seller with a minimum is filled at last week's price" {
    step 1. The report gives the share that it was offered, and the price at that try.
 
 Each removal costs another pass over the orders. A million orders with 134 removals took 2.5 s, and
-30,000 orders at one limit, all of them removed, took 21 s.
+30,000 orders at one limit, all of them removed, took 7 s.
 
 ## What's proved, and what's tested
-These are proved of `auction.clear`, for any orders. src/auction/rules.stet has the exact terms.
+These are proved of `auction.clear`, for any orders. src/auction/rules.stet has the exact terms, with
+the best price in pricing.stet, and an order's share in rationing.stet and sharing.stet.
 - The lots bought equal the lots sold.
 - Nobody trades at a price worse than their limit, below their minimum or above their quantity.
 - Among the orders that remain, better prices fill completely before worse ones get anything.
 - Among the orders that remain, no price trades more. None that trades as much leaves less demand,
-  and none that ties on both is closer to last week's price.
-- Every order is listed exactly once, as remaining or removed. A removal records a share above zero
-  and below the order's minimum, so an order without a minimum is never removed.
-- It always finishes, and never crashes while there's memory. It refuses orders only if two have the
-  same id, or if one side's lots add up to more than 2^63 - 1.
+  and none that ties on both is closer to last week's price. With no price from last week, it's the
+  middle of those that tie, rounded down.
+- Each order that remains gets exactly the share that step 2 gives it, down to the odd lots. At one
+  limit, an order never gets less than a smaller one, or than a later one of the same size.
+- Each removal comes from a real try, at the orders that the earlier removals left. Its price is the
+  one that step 1 gives for them, and what it was offered is its share by step 2, which is above
+  zero and below its minimum. No short order on either side had a larger minimum, or the same
+  minimum and a later time.
+- An order is only removed if, at its own limit and among the orders that were left, its side wanted
+  to trade more lots than the other side did.
+- Every order is listed exactly once, as remaining or removed. Each side is listed with the best
+  limit first, and equal limits in the order that they were submitted.
+- It always finishes, and never crashes while there's memory. It refuses orders if and only if two
+  have the same id, or one side's lots add up to more than 2^63 - 1.
 
-These are only tested, by examples and against a slow model: the shares by size and time at one
-limit, which order is removed at each try and what it was offered, and the middle price. Reading the
-CSV, printing the report and the exit codes are only tested by examples.
+The proofs start at the list that `clear` is given, end at the outcome that it returns, and rely on
+the claims of Stet's standard library. They don't say that the removals leave the most that could
+trade, which isn't always so. An `Order`'s own limits, such as a minimum that's no more than its
+quantity, are checked at run time wherever the compiler can't prove them.
+
+Nothing about the command is proved. These are only tested:
+- Each row of the CSV reaches the library as written and in its place: on drawn files of up to 250
+  orders, with shuffled columns, quotes, spaces and blank rows.
+- The report has the library's price, fills and removals, and nothing else: cell by cell, by running
+  the command on drawn auctions of up to 150 orders. Its alignment is checked on one example.
+- Bad rows, the id or side that a refusal names, and the exit codes: by examples.
+
+As a check on the claims themselves, `clear` is compared with a slow model, on drawn auctions of up
+to 250 orders, with quantities and limits up to the largest allowed. test/run.sh runs the built
+command on 100,000 orders, and adds up its report.
