@@ -100,6 +100,8 @@ fn settle(
   var removals = List<Removal>()
   while best_trade(buys, sells, last_price) is some(trade) {
     decreases buys.orders.size + sells.orders.size
+
+    // The removals so far were right, and the queues hold the orders that they left.
     invariant removals_are_due(removals, submitted, last_price)
     invariant are_queues_for(buys, sells, remaining(submitted, removals))
 

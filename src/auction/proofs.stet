@@ -128,7 +128,6 @@ proof fn peers_are_listed_by_time(listed: [Order], book: [Order], a: Order, b: O
 
   spec side = a.side
   spec limit = a.limit
-  filter_keeps_order(book, a, b, order => order.side == side)
   filter_keeps_order(on_side(book, side), a, b, order => order.limit == limit)
 }
 

@@ -129,7 +129,6 @@ proof fn shared_between(queue: Queue, start: Int, end: Int, at: Int, volume: Int
 
   spec order = orders[at]
   prove lots_ahead(order, orders) == total_lots(orders[..start])
-  prove at_limit(orders[end..], order.limit).size == 0
   prove at_limit(orders[start..end], order.limit) == orders[start..end]
   prove at_limit(orders, order.limit) == orders[start..end]
   prove orders[start..end].find(order) == at - start

@@ -152,12 +152,10 @@ proof fn only_odd_lots_are_left(orders: [Order], lots: Int, shares: [Lots], loss
   claim every at in 0..orders.size {
     share_among(orders, at, lots)
       == shares[at] + if place_in_line(losses, at) < odd_lots { 1 } else { 0 }
-  } by {
-    unfold share_among(orders, at, lots)
   }
 
+  // This bounds the number of odd lots.
   rounding_adds_up(orders, lots, wanted)
-  prove shares.sum() == orders.sum(order => lots * order.quantity / wanted)
 }
 
 proof fn shares_are_even_handed(peers: [Order], i: Int, j: Int, lots: Int) {
