@@ -9,7 +9,9 @@
    time settles ties for an odd lot.
 3. **In what order are orders removed?** The spec asks for a stated order and gives none. It's one
    at a time, the largest minimum first, and the latest of equal minimums. The largest is the
-   hardest to meet, and its lots may be enough for the others.
+   hardest to meet, and its lots may be enough for the others. That can cost volume: if 10 lots are
+   on sale, and all-or-nothing buyers of 10 and of 6 have the same limit, the first is removed, and
+   6 lots trade where 10 could have.
 4. **What if there's no price from last week?** Then the middle of the tied prices is taken,
    rounded down to a cent.
 

@@ -33,6 +33,11 @@ test "the largest minimum is removed first, which can save a smaller one" {
   expect summary(orders) == "10 at 4.00: b 10, s 10; removed a 9"
 }
 
+test "the largest minimum is removed first, even if that trades less" {
+  orders = [buy("a", 10, 4, minimum: 10), buy("b", 6, 4, minimum: 6), sell("s", 10, 4)]
+  expect summary(orders) == "6 at 4.00: b 6, s 6; removed a 6"
+}
+
 test "of equal minimums, the latest is removed first" {
   orders = [
     sell("s", 6, 4, minimum: 6),
