@@ -41,8 +41,8 @@ for a bad option or a file that can't be read, and with 3 if the report couldn't
 It's the folder src/auction, which does no input or output. From a module in src:
 
 ```stet
-import ./auction/auction
-import ./auction/orders { Order }
+import auction
+import auction/orders { Order }
 
 test "a seller with a minimum is filled at last week's price" {
   submitted = [

@@ -1,11 +1,11 @@
 // auction [FILE] [--last-price PRICE]
 //
 // Reads a week's orders, clears the auction and prints the report.
+import auction
 import cli
 import io
 import system
-import ./auction/auction
-import ./auction/orders { Price }
+import auction/orders { Price }
 import ./order_file
 import ./report
 

@@ -1,10 +1,10 @@
 // These tests run the real main on a simulated machine.
+import auction { Outcome, Removal }
 import random
 import tasks
+import auction/draws { Auction }
+import auction/orders { Order }
 import server/scenarios { CommandResult, run_command, start_command, write_file }
-import ./auction/auction { Outcome, Removal }
-import ./auction/draws { Auction }
-import ./auction/orders { Order }
 import ./spreadsheets { two_places }
 
 const week: [u8] = embed "../examples/week.csv"

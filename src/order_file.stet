@@ -1,6 +1,6 @@
 // Reads orders from CSV, with one row for each in the order that they were submitted.
 import csv
-import ./auction/orders { Id, Order, Price, Quantity, Side }
+import auction/orders { Id, Order, Price, Quantity, Side }
 
 data Row { id: Id, side: Side, quantity: Quantity, limit: Price, minimum: Quantity? }
 

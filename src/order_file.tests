@@ -1,6 +1,6 @@
 import random
-import ./auction/draws
-import ./auction/samples { buy, sell }
+import auction/draws
+import auction/samples { buy, sell }
 import ./spreadsheets
 
 const header = "id,side,quantity,limit,minimum\n"

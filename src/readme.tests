@@ -1,5 +1,5 @@
-import ./auction/auction
-import ./auction/orders { Order }
+import auction
+import auction/orders { Order }
 
 test "a seller with a minimum is filled at last week's price" {
   submitted = [

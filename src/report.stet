@@ -1,7 +1,7 @@
 // Writes an outcome for people to read.
+import auction { Fill, Outcome, Removal }
 import unicode
-import ./auction/auction { Fill, Outcome, Removal }
-import ./auction/orders { Order }
+import auction/orders { Order }
 
 pub fn render(outcome: Outcome) -> Text {
   var sections: List<Text> = [headline(outcome)]

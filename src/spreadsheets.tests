@@ -1,8 +1,8 @@
 // Writes orders as CSV for tests, in any of the ways that README.md and NOTES.md allow. It doesn't
 // use the csv library, which the reader does.
 import random { Rng }
-import ./auction/draws { one_of }
-import ./auction/orders { Order, Price }
+import auction/draws { one_of }
+import auction/orders { Order, Price }
 
 // Gives each order an id that a careless reader or report might split, change or skip.
 pub fn with_awkward_ids(edit rng: Rng, orders: [Order]) -> List<Order> {
