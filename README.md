@@ -38,7 +38,9 @@ It exits with 0 after a report, even if nothing traded, with 1 for a mistake in 
 for a bad option or a file that can't be read, and with 3 if the report couldn't be written.
 
 ## The library
-It's the folder src/auction, which does no input or output. From a module in src:
+It's the folder src/auction, which does no input or output. Another Stet project adds it with
+`stet add PATH/src/auction trade/auction`, and imports `trade/auction` and `trade/auction/orders`.
+From a module in src:
 
 ```stet
 import auction

@@ -1,13 +1,17 @@
 // The library's entry point, which clears a sealed auction at one price.
+pub module
+
 part rules, proofs
 
 import ./orders {
   Id, Lots, Order, Price, Side, are_distinct, at_limit, on_side, total_lots, willing_lots,
 }
-import ./pricing { Trade, best_trade, is_best, is_best_price, same_lots_same_price, volume_at }
+import ./pricing { best_trade, is_best, is_best_price, same_lots_same_price, volume_at }
 import ./queues { Queue, keeps_time }
 import ./rationing { lots_ahead, ration, share_of }
 import ./sharing { is_even_handed }
+
+pub type Trade = pricing.Trade
 
 // `buys` and `sells` have every order that remains, even one that gets no lots, with the best limit
 // first. `removals` has the rest, in the order that they were removed.

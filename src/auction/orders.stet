@@ -1,4 +1,5 @@
 // What buyers and sellers submit.
+pub module
 
 pub type Money = Decimal(2)
 pub type Price = Money where it >= 0, "can't be negative"
@@ -13,7 +14,7 @@ pub data Order { id: Id, side: Side, quantity: Quantity, limit: Price, minimum: 
   where minimum <= quantity, "the minimum is above the quantity"
 
 // Orders on one side are served from the lowest rank up: the highest bid or the lowest ask first.
-pub fn Order.rank(self) -> Int {
+internal fn Order.rank(self) -> Int {
   match @side {
     :buy => -@limit.units
     :sell => @limit.units
