@@ -55,6 +55,11 @@ test "a stray or unclosed quote is refused, with its line" {
   expect complaint("{header}a,buy,5,1,\n{row}\n,\nd,buy,5,1,\n").contains("on line 3")
 }
 
+test "a quote that's left open can't swallow the orders after it" {
+  rows = [`"Ashby,buy,5,1,`, "Brook,buy,7,9,", `Pipes 3",sell,5,1,`].join("\n")
+  expect complaint(header + rows) == "a quote is still open at the end of the line, on line 2"
+}
+
 test "a bad header is refused" {
   expect complaint("") == `the header has no column "id"`
   expect complaint("id,side,quantity\n") == `the header has no column "limit"`
