@@ -60,6 +60,22 @@ test "a quote that's left open can't swallow the orders after it" {
   expect complaint(header + rows) == "a quote is still open at the end of the line, on line 2"
 }
 
+test "wherever two stray quotes fall, the file is refused or no order is lost" {
+  var rng = random.new(each(0..20))
+  orders = draws.auction(edit rng, most_orders: 4).orders
+  text = spreadsheets.write(edit rng, orders)
+  cell_edges = List
+    .filled_by(text.size, at => at)
+    .filter(at => at == 0 or text[at - 1] is ',' | '\n' or text[at] is ',' | '\r' | '\n')
+
+  for nth, start in cell_edges {
+    for end in cell_edges[nth..] {
+      found = parse("{text[..start]}\"{text[start..end]}\"{text[end..]}") catch _ { continue }
+      expect found.size == orders.size
+    }
+  }
+}
+
 test "a bad header is refused" {
   expect complaint("") == `the header has no column "id"`
   expect complaint("id,side,quantity\n") == `the header has no column "limit"`
