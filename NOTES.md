@@ -39,6 +39,7 @@
 - The report shows a control character in an id as U+FFFD, and leaves out direction marks. So two
   ids that differ only in those, or in other invisible characters, look the same there.
 - One bad row refuses the whole file, since leaving an order out could change everybody's price.
+- A cell can't run onto the next line, even in quotes, so that stray quotes can't swallow orders.
 - An unknown column is refused, so that a misspelled `minimum` isn't ignored.
 - Headings may be in any order and any case. Spaces around a cell, and blank rows, are ignored.
 - The report lists each side with the best limit first, and equal limits by time. It shows a minimum

@@ -24,7 +24,7 @@ small command that drives it.
     Cole & Sons  buy   12.00        60       50       22     11.80
 
 It reads CSV from the file, or from standard input if there's none. **List the orders as they were
-submitted, earliest first,** since a row's position is its time.
+submitted, earliest first,** since a row's position is its time. Each order takes one line.
 
 | Column | What it holds |
 |-|-|

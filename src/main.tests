@@ -131,7 +131,7 @@ test "a week with no trade isn't an error" with scenarios {
 
 test "an id can't add a line to the report" with scenarios {
   with_tool(() => {
-    lines = run_command("", input: "{header}\"a\nb\",buy,1,2\n").stdout
+    lines = run_command("", input: "{header}\"a\rb\",buy,1,2\n").stdout
     expect lines.lines().size == 4 and lines.contains("a\u{fffd}b")
   })
 }

@@ -9,7 +9,11 @@ Row is csv.Csv
 const optional_column = "minimum"
 const blank_row = ascii_set(", \t\r")
 
-pub type Problem = missing_column(Text) | unknown_column(Text) | minimum_above_quantity(line: Int)
+pub type Problem =
+  | missing_column(Text)
+  | unknown_column(Text)
+  | open_quote(line: Int)
+  | minimum_above_quantity(line: Int)
 
 Problem is Shown {
   fn text(self) -> Text {
@@ -18,6 +22,7 @@ Problem is Shown {
       :unknown_column(name) => {
         "unknown column \"{name}\" (the columns are {csv.column_names<Row>().join(", ")})"
       }
+      :open_quote(line) => "a quote is still open at the end of the line, on line {line}"
       :minimum_above_quantity(line) => "minimum: can't be above the quantity, on line {line}"
     }
   }
@@ -32,6 +37,8 @@ pub fn parse(text: Str) -> List<Order> {
   options = csv.RecordOptions { allow_missing: [optional_column], trim_cells: true }
   var orders = List<Order>()
   while reader.next() {
+    // CSV allows this, but two stray quotes would then turn the orders between them into an id.
+    if reader.row.any(cell => cell.has('\n')) { fail Problem.open_quote(reader.line) }
     if reader.row.all(cell => cell.is_blank()) { continue }  // Its cells were quoted.
     row = reader.decode<Row>(options)
     minimum = row.minimum else 1
@@ -51,11 +58,10 @@ pub fn parse(text: Str) -> List<Order> {
 // The reader skips an empty line, but would take a line of spaces and commas for the header, or
 // refuse it for its number of cells. Such a line is emptied, so that the rest keep their numbers.
 fn clear_blank_rows(text: Str) -> Text {
-  var cleared = "", is_in_quotes = false
+  var cleared = ""
   for line in text.trim_prefix("\u{feff}").split('\n') {
-    if is_in_quotes or not line.trim_chars(blank_row).is_empty() { cleared.add(line) }
+    if not line.trim_chars(blank_row).is_empty() { cleared.add(line) }
     cleared.push('\n')
-    if line.count("\"") % 2 == 1 { is_in_quotes = not is_in_quotes }
   }
 
   cleared

@@ -42,8 +42,8 @@ test "a blank row is ignored, however many cells it has and wherever it is" {
   expect complaint("{text}\nb,buy,0,1,") == "quantity: must be at least 1, on line 6"
 }
 
-test "a blank line inside a quoted cell is kept" {
-  expect parse("{header}\"a\"\"\n,\n \nb\",buy,5,1,\n,\n") == [buy("a\"\n,\n \nb", 5, 1)]
+test "a blank line inside a quoted cell is refused" {
+  expect parse("{header}\"a\"\"\n,\n \nb\",buy,5,1,\n,\n") fails Problem.open_quote(2)
 }
 
 test "spaces around a quoted cell are ignored" {
