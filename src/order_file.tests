@@ -36,7 +36,7 @@ test "a row of empty quoted cells is ignored" {
 }
 
 test "a blank row is ignored, however many cells it has and wherever it is" {
-  blank = each("", " \t", ",", " , ,\r", ",,,,", ",,,,,,,")
+  blank = each("", " \t", ",", " , ,\r", ",,,,", ",,,,,,,", `""`, `"","","","",""`, "\u{a0}")
   text = "\u{feff}{blank}\n{header}{blank}\na,buy,5,1,\n{blank}"
   expect parse(text) == [buy("a", 5, 1)]
   expect complaint("{text}\nb,buy,0,1,") == "quantity: must be at least 1, on line 6"
@@ -48,6 +48,10 @@ test "a blank line inside a quoted cell is refused" {
 
 test "spaces around a quoted cell are ignored" {
   expect parse("{header} \"B, Ltd\" ,sell,3, \"2\",\n") == [sell("B, Ltd", 3, 2)]
+}
+
+test "a no-break space around a cell is ignored, so it can't hide a repeated order" {
+  expect parse("{header}Ann\u{a0},buy,5,1,\n") == [buy("Ann", 5, 1)]
 }
 
 test "a stray or unclosed quote is refused, with its line" {
