@@ -23,8 +23,12 @@ pub fn write(edit rng: Rng, orders: [Order]) -> Text {
   line_end = one_of(edit rng, ["\n", "\r\n"])
   var lines = List<Text>()
   for row in rows {
-    if rng.chance(0.1) { lines.push(" ,".repeat(rng.below(8))) }
-    lines.push(row.map(text => quoted_and_padded(edit rng, text)).join(","))
+    if rng.chance(0.1) {
+      blank_row = List.filled(rng.below(8), Text())
+      lines.push(line(edit rng, blank_row))
+    }
+
+    lines.push(line(edit rng, row))
   }
 
   "{one_of(edit rng, ["", "\u{feff}"])}{lines.join(line_end)}{one_of(edit rng, ["", line_end])}"
@@ -45,8 +49,14 @@ fn cell(edit rng: Rng, order: Order, column: Str) -> Text {
   }
 }
 
+fn line(edit rng: Rng, row: [Text]) -> Text {
+  row.map(text => quoted_and_padded(edit rng, text)).join(",")
+}
+
 fn quoted_and_padded(edit rng: Rng, text: Str) -> Text {
+  spaces = ["", "", "", "", "\t", "\u{a0}", "\u{202f} ", "\u{3000}"]
+  padded = "{one_of(edit rng, spaces)}{text}{one_of(edit rng, spaces)}"
   is_quoted = text.has(',') or text.has('"') or rng.chance(0.2)
-  written = if is_quoted { "\"{text.replace("\"", "\"\"")}\"" } else { "{text}" }
+  written = if is_quoted { "\"{padded.replace("\"", "\"\"")}\"" } else { padded }
   "{" ".repeat(rng.below(2))}{written}{" ".repeat(rng.below(2))}"
 }
