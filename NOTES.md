@@ -42,5 +42,7 @@
 - A cell can't run onto the next line, even in quotes, so that stray quotes can't swallow orders.
 - An unknown column is refused, so that a misspelled `minimum` isn't ignored.
 - Headings may be in any order and any case. Spaces around a cell, and blank rows, are ignored.
+  That includes no-break and other Unicode spaces, though outside a cell's quotes those are refused.
+- A side is `buy` or `sell` in lower case, and `Buy` is refused.
 - The report lists each side with the best limit first, and equal limits by time. It shows a minimum
   of 1 as `-`, since that's the same as none.

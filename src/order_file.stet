@@ -1,5 +1,6 @@
 // Reads orders from CSV, with one row for each in the order that they were submitted.
 import csv
+import unicode
 import auction/orders { Id, Order, Price, Quantity, Side }
 
 data Row { id: Id, side: Side, quantity: Quantity, limit: Price, minimum: Quantity? }
@@ -7,7 +8,6 @@ data Row { id: Id, side: Side, quantity: Quantity, limit: Price, minimum: Quanti
 Row is csv.Csv
 
 const optional_column = "minimum"
-const blank_row = ascii_set(", \t\r")
 
 pub type Problem =
   | missing_column(Text)
@@ -29,17 +29,14 @@ Problem is Shown {
 }
 
 pub fn parse(text: Str) -> List<Order> {
-  tidied = csv.repair(clear_blank_rows(text), ',', csv.Leniency { trim_around_quotes: true })
+  tidied = tidy(text)
   var reader = csv.named_reader(tidied, ',')
-  reader.rename_columns(name => name.trim().lower_ascii())
+  reader.rename_columns(name => name.lower_ascii())
   check_header(reader.names)
 
-  options = csv.RecordOptions { allow_missing: [optional_column], trim_cells: true }
+  options = csv.RecordOptions { allow_missing: [optional_column] }
   var orders = List<Order>()
   while reader.next() {
-    // CSV allows this, but two stray quotes would then turn the orders between them into an id.
-    if reader.row.any(cell => cell.has('\n')) { fail Problem.open_quote(reader.line) }
-    if reader.row.all(cell => cell.is_blank()) { continue }  // Its cells were quoted.
     row = reader.decode<Row>(options)
     minimum = row.minimum else 1
     if minimum > row.quantity { fail Problem.minimum_above_quantity(reader.line) }
@@ -55,16 +52,23 @@ pub fn parse(text: Str) -> List<Order> {
   orders
 }
 
-// The reader skips an empty line, but would take a line of spaces and commas for the header, or
-// refuse it for its number of cells. Such a line is emptied, so that the rest keep their numbers.
-fn clear_blank_rows(text: Str) -> Text {
-  var cleared = ""
-  for line in text.trim_prefix("\u{feff}").split('\n') {
-    if not line.trim_chars(blank_row).is_empty() { cleared.add(line) }
-    cleared.push('\n')
+// Rewrites the file with no spaces around its cells. A blank row becomes an empty line, which a
+// reader skips whatever the header's width, so the other rows keep their line numbers.
+fn tidy(text: Str) -> Text {
+  body = text.trim_prefix("\u{feff}").trim_end()
+  repaired = csv.repair(body, ',', csv.Leniency { trim_around_quotes: true })
+  var reader = csv.reader_with_blank_lines(repaired, ','), tidied = ""
+  while reader.next() {
+    // CSV allows this, but two stray quotes would then turn the orders between them into an id.
+    if reader.row.any(cell => cell.has('\n')) { fail Problem.open_quote(reader.line) }
+    if reader.row.all(cell => cell.is_blank()) {
+      tidied.push('\n')
+    } else {
+      csv.add_exact_row(edit tidied, reader.row.map(cell => "{unicode.trim(cell)}"), ',')
+    }
   }
 
-  cleared
+  tidied
 }
 
 // If other columns were skipped, a misspelled heading would silently drop everybody's minimum.
