@@ -136,6 +136,15 @@ test "an id can't add a line to the report" with scenarios {
   })
 }
 
+test "the report can't have two fills under one name, or one under no name" with scenarios {
+  with_tool(() => {
+    expect run_command("", input: "{header}Ann,buy,5,1\nAnn\u{200e},buy,5,1\ns,sell,10,1\n")
+      == refusal(1, "id: looks the same as line 2's, on line 3")
+    expect run_command("", input: "{header}\u{200e},buy,5,1\ns,sell,10,1\n")
+      == refusal(1, "id: can't be blank, on line 2")
+  })
+}
+
 test "bad orders end with 1, and no report" with scenarios {
   with_tool(() => {
     expect run_command("", input: "{header}a,buy,0,1\n")
