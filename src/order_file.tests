@@ -31,6 +31,32 @@ test "a row that's repeated is read twice, for the library to refuse" {
   expect parse("{header}a,buy,5,1,\na,buy,5,1,\n") == [buy("a", 5, 1), buy("a", 5, 1)]
 }
 
+// Each has two spellings that look the same in the report, and look like no other's.
+table Glyph   | usual: Str | other: Str {
+  letter      | "u"        | "u\u{200b}"
+  capital     | "U"        | "\u{200f}U"
+  accented    | "\u{fc}"   | "u\u{308}"
+  word        | "ab"       | "a\u{ad}b"
+  words       | "a b"      | "a\u{a0}b"
+  digit       | "1"        | "\u{feff}1"
+  unprintable | "\u{1b}"   | "\u{202e}"
+  broken      | "c\td"     | "c\u{2028}d"
+}
+
+test "two spellings of an id are refused exactly if they look the same" (
+  first: List<Glyph>,
+  second: List<Glyph>,
+) {
+  start = each(Glyph.all)
+  a = [start] + first
+  for b in [a, [start] + second, second + [start]] {
+    usual = a.map(glyph => glyph.usual).join("")
+    other = b.map(glyph => glyph.other).join("")
+    expect complaint("{header}{usual},buy,5,1,\nz,buy,5,1,\n{other} \u{200e},sell,5,1,\n")
+      == if a == b { "id: looks the same as line 2's, on line 4" } else { "accepted" }
+  }
+}
+
 test "a row of empty quoted cells is ignored" {
   expect parse(header + `"","","",""," "`).is_empty()
 }
