@@ -36,8 +36,10 @@
 - One run is one auction of one material. Nothing is saved, so last week's price has to be given.
 - Ids are compared exactly, so `Ann` and `ann` are two orders. A member may be on both sides, under
   different ids.
-- The report shows a control character in an id as U+FFFD, and leaves out direction marks. So two
-  ids that differ only in those, or in other invisible characters, look the same there.
+- The report shows a control character in an id as U+FFFD, and leaves out direction marks.
+- The command refuses an id that would show as nothing, and two that would show alike because they
+  differ only in invisible characters, in which space or control character they use, or in how an
+  accent is encoded. It doesn't catch similar letters, such as a Latin and a Cyrillic A.
 - One bad row refuses the whole file, since leaving an order out could change everybody's price.
 - A cell can't run onto the next line, even in quotes, so that stray quotes can't swallow orders.
 - An unknown column is refused, so that a misspelled `minimum` isn't ignored.

@@ -7,12 +7,16 @@ data Row { id: Id, side: Side, quantity: Quantity, limit: Price, minimum: Quanti
 
 Row is csv.Csv
 
+data Spelling { id: Id, line: Int }
+
 const optional_column = "minimum"
 
 pub type Problem =
   | missing_column(Text)
   | unknown_column(Text)
   | open_quote(line: Int)
+  | invisible_id(line: Int)
+  | look_alike_id(line: Int, earlier_line: Int)
   | minimum_above_quantity(line: Int)
 
 Problem is Shown {
@@ -23,6 +27,8 @@ Problem is Shown {
         "unknown column \"{name}\" (the columns are {csv.column_names<Row>().join(", ")})"
       }
       :open_quote(line) => "a quote is still open at the end of the line, on line {line}"
+      :invisible_id(line) => "id: can't be blank, on line {line}"
+      :look_alike_id(line, earlier) => "id: looks the same as line {earlier}'s, on line {line}"
       :minimum_above_quantity(line) => "minimum: can't be above the quantity, on line {line}"
     }
   }
@@ -35,9 +41,10 @@ pub fn parse(text: Str) -> List<Order> {
   check_header(reader.names)
 
   options = csv.RecordOptions { allow_missing: [optional_column] }
-  var orders = List<Order>()
+  var orders = List<Order>(), first_spellings = Map<Text, Spelling>()
   while reader.next() {
     row = reader.decode<Row>(options)
+    check_id(row.id, reader.line, edit first_spellings)
     minimum = row.minimum else 1
     if minimum > row.quantity { fail Problem.minimum_above_quantity(reader.line) }
     orders.push(Order {
@@ -81,4 +88,25 @@ fn check_header(names: [Text]) {
   for name in known {
     if name != optional_column and not names.has(name) { fail Problem.missing_column(name) }
   }
+}
+
+// Whoever reads the report has to be able to tell the orders apart. An id that's repeated exactly
+// is left for the library to refuse.
+fn check_id(id: Id, line: Int, edit first_spellings: Map<Text, Spelling>) {
+  seen = appearance(id)
+  if seen.is_empty() { fail Problem.invisible_id(line) }
+  first = first_spellings.get_or_insert(seen, Spelling { id, line })
+  if first.id != id { fail Problem.look_alike_id(line, first.line) }
+}
+
+// What a person sees of an id in the report.
+fn appearance(id: Id) -> Text {
+  var visible = ""
+  for c in unicode.format_table([[id]], []).chars {
+    if not unicode.is_default_ignorable(c) {
+      visible.push_char(if c.is_space() { ' ' } else { c })
+    }
+  }
+
+  unicode.nfc(visible.trim())
 }
