@@ -123,6 +123,12 @@ test "the report is right in auctions of every kind" with scenarios {
   })
 }
 
+test "one long id doesn't pad every other row" {
+  rows = List.filled_by(1000, at => "b{at},buy,1,1\n").join("")
+  printed = report_for("{header}{"x".repeat(10_000)},buy,1,1\n{rows}", none)
+  expect printed.size < 100_000
+}
+
 test "a week with no trade isn't an error" with scenarios {
   with_tool(() => {
     expect run_command("", input: header) == CommandResult { stdout: "Nothing traded.\n" }
