@@ -129,6 +129,21 @@ test "one long id doesn't pad every other row" {
   expect printed.size < 100_000
 }
 
+test "with ids of any length, the report is complete and in proportion to the orders" (seed: Int) {
+  var rng = random.new(seed)
+  orders = draws.auction(edit rng, most_orders: 40).orders.map(order => {
+    extra = rng.below(if rng.chance(0.1) { 3000 } else { 100 })
+    Order { ..order, id: order.id + draws.one_of(edit rng, ["x", "木"]).repeat(extra) }
+  })
+
+  outcome = auction.clear(orders, none)
+  printed = report.render(outcome)
+  expect unaligned(printed) == expected_lines(outcome)
+
+  // Apart from its id, the widest row has five numbers of 20 characters, a side and some padding.
+  expect printed.size <= orders.sum(order => order.id.size) + 200 * printed.lines().size
+}
+
 test "a week with no trade isn't an error" with scenarios {
   with_tool(() => {
     expect run_command("", input: header) == CommandResult { stdout: "Nothing traded.\n" }
