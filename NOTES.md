@@ -48,3 +48,4 @@
 - A side is `buy` or `sell` in lower case, and `Buy` is refused.
 - The report lists each side with the best limit first, and equal limits by time. It shows a minimum
   of 1 as `-`, since that's the same as none.
+- An id that's wider than 80 columns is shown in full, but its row isn't lined up with the others.

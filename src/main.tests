@@ -125,7 +125,8 @@ test "the report is right in auctions of every kind" with scenarios {
 
 test "one long id doesn't pad every other row" {
   rows = List.filled_by(1000, at => "b{at},buy,1,1\n").join("")
-  printed = report_for("{header}{"x".repeat(10_000)},buy,1,1\n{rows}", none)
+  id = each("x", "\u{1}").repeat(10_000)
+  printed = report_for("{header}{id},buy,1,1\n{rows}", none)
   expect printed.size < 100_000
 }
 

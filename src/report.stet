@@ -3,6 +3,9 @@ import auction { Fill, Outcome, Removal }
 import unicode
 import auction/orders { Order }
 
+// The widest id that the other rows are padded to, in terminal columns.
+const widest_aligned_id = 80
+
 pub fn render(outcome: Outcome) -> Text {
   var sections: List<Text> = [headline(outcome)]
   if not outcome.buys.is_empty() { sections.push(fill_table("Buyer", outcome.buys)) }
@@ -19,7 +22,7 @@ fn headline(outcome: Outcome) -> Text {
 fn fill_table(title: Str, fills: [Fill]) -> Text {
   var rows: List<List<Text>> = [[title, "Limit", "Quantity", "Minimum", "Filled"]]
   for Fill { order, lots } in fills { rows.push([order.id] + terms(order) + ["{lots}"]) }
-  unicode.format_table(rows, [:left, :right, :right, :right, :right])
+  aligned(rows, [:left, :right, :right, :right, :right])
 }
 
 fn removal_table(removals: [Removal]) -> Text {
@@ -30,9 +33,30 @@ fn removal_table(removals: [Removal]) -> Text {
     rows.push([order.id, order.side.name] + terms(order) + ["{offered}", "{price}"])
   }
 
-  unicode.format_table(rows, [:left, :left, :right, :right, :right, :right, :right])
+  aligned(rows, [:left, :left, :right, :right, :right, :right, :right])
 }
 
 fn terms(order: Order) -> List<Text> {
   ["{order.limit}", "{order.quantity}", if order.minimum == 1 { "-" } else { "{order.minimum}" }]
+}
+
+// A row with a very long id is laid out by itself, or every other row would be as long.
+fn aligned(rows: [List<Text>], alignments: [unicode.Align]) -> Text {
+  padded = unicode.format_table(rows.filter(has_short_id), alignments)
+  var padded_lines = padded.split('\n'), output = ""
+  for row in rows {
+    if has_short_id(row) {
+      output.add(padded_lines.next() else panic("a table has a line for each row"))
+      output.push('\n')
+    } else {
+      output.add(unicode.format_table([row], alignments))
+    }
+  }
+
+  output
+}
+
+fn has_short_id(row: List<Text>) -> Bool {
+  // It's measured as it's shown, since a control character has no width until it's replaced.
+  unicode.display_width(unicode.format_table([[row[0]]], [])) <= widest_aligned_id
 }
