@@ -93,7 +93,8 @@ the best price in pricing.stet, and an order's share in rationing.stet and shari
 - Every order is listed exactly once, as remaining or removed. Each side is listed with the best
   limit first, and equal limits in the order that they were submitted.
 - It always finishes, and never crashes while there's memory. It refuses orders if and only if two
-  have the same id, or one side's lots add up to more than 2^63 - 1.
+  have the same id, or one side's lots add up to more than 2^63 - 1. The id or side that a refusal
+  names is one that's at fault.
 
 The proofs start at the list that `clear` is given, end at the outcome that it returns, and rely on
 the claims of Stet's standard library. They don't say that the removals leave the most that could
@@ -105,7 +106,7 @@ Nothing about the command is proved. These are only tested:
   orders, with shuffled columns, quotes, spaces and blank rows.
 - The report has the library's price, fills and removals, and nothing else: cell by cell, by running
   the command on drawn auctions of up to 150 orders. Its alignment is checked on one example.
-- Bad rows, the id or side that a refusal names, and the exit codes: by examples.
+- Bad rows, the wording of refusals, and the exit codes: by examples.
 
 As a check on the claims themselves, `clear` is compared with a slow model, on drawn auctions of up
 to 250 orders, with quantities and limits up to the largest allowed. test/run.sh runs the built

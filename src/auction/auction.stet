@@ -43,6 +43,11 @@ pub fn clear(orders: [Order], last_price: Price?) -> Outcome fails Refusal {
     == (has_repeated_id(orders)
       or has_too_many_lots(orders, :buy)
       or has_too_many_lots(orders, :sell))
+
+  // A refusal never blames an id or a side that isn't at fault.
+  claim if fails :duplicate_id(id) { is_repeated(id, orders) }
+  claim if fails :too_many_lots(side) { has_too_many_lots(orders, side) }
+
   claim if succeeds { result.keeps_rules(last_price) }
 
   // No order is lost, changed or listed twice.
@@ -73,6 +78,7 @@ pub fn clear(orders: [Order], last_price: Price?) -> Outcome fails Refusal {
 
 fn repeated_id(orders: [Order]) -> Id? {
   claim (result is not none) == has_repeated_id(orders)
+  claim if result is some(id) { is_repeated(id, orders) }
 
   var seen = Set<Str>()
   for at, order in orders {

@@ -139,6 +139,12 @@ spec fn has_repeated_id(orders: [Order]) -> Bool {
   }
 }
 
+spec fn is_repeated(id: Id, orders: [Order]) -> Bool {
+  any j in 0..orders.size {
+    any i in 0..j { orders[i].id == id and orders[j].id == id }
+  }
+}
+
 spec fn has_too_many_lots(orders: [Order], side: Side) -> Bool {
   total_lots(on_side(orders, side)) > Int.max_value()
 }
