@@ -62,7 +62,7 @@ pub fn parse(text: Str) -> List<Order> {
 // Rewrites the file with no spaces around its cells. A blank row becomes an empty line, which a
 // reader skips whatever the header's width, so the other rows keep their line numbers.
 fn tidy(text: Str) -> Text {
-  body = text.trim_prefix("\u{feff}").trim_end()
+  (_, body) = unicode.split_prefix_where(text.trim_end(), c => c == '\u{feff}')
   repaired = csv.repair(body, ',', csv.Leniency { trim_around_quotes: true })
   var reader = csv.reader_with_blank_lines(repaired, ','), tidied = ""
   while reader.next() {

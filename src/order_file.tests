@@ -20,6 +20,10 @@ test "a spreadsheet's file is read, with its columns in any order and no minimum
   expect parse("\u{feff}Limit, ID ,Side,Quantity\r\n2, a , buy ,5\r\n,,,\r\n") == [buy("a", 5, 2)]
 }
 
+test "a byte-order mark is ignored, even if a second program added another" {
+  expect parse("\u{feff}\u{feff}{header}a,buy,5,1,\n") == [buy("a", 5, 1)]
+}
+
 test "every row is read as written and in its place" (seed: Int) {
   var rng = random.new(seed)
   drawn = draws.auction(edit rng, most_orders: 250)
