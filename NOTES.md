@@ -11,9 +11,20 @@
    at a time, the largest minimum first, and the latest of equal minimums. The largest is the
    hardest to meet, and its lots may be enough for the others. That can cost volume: if 10 lots are
    on sale, and all-or-nothing buyers of 10 and of 6 have the same limit, the first is removed, and
-   6 lots trade where 10 could have.
+   6 lots trade where 10 could have. It can cost all of it: an all-or-nothing buyer and seller of 10
+   trade with each other, but add a later bid for 1 lot at the same limit, and both are removed.
+   Filling one limit's orders in full, largest first, would keep that trade (question 2).
 4. **What if there's no price from last week?** Then the middle of the tied prices is taken,
-   rounded down to a cent.
+   rounded down to a cent. So a lone buyer at 1000.00 pays a seller at 5.00 a price of 502.50. The
+   alternative is to require a price, even in the first week.
+5. **Should a minimum that could never be met count as demand?** An order that gets nothing isn't
+   removed, so it does. With 10 lots on sale at 5.00, a bid for them at 12.00 and last week's price
+   at 6.00, they trade at 6.00. Add an all-or-nothing bid for 5,000 at 11.99, and they trade at
+   12.00. A seller could place that bid, and never have to buy. The alternative is to begin by
+   removing each order whose minimum is more than the other side offers within its limit.
+6. **How large can an auction be?** There's no limit, but the time grows as orders times removals,
+   so twice as many orders, all removed, take four times as long. README.md has timings. To remove
+   100,000 in seconds would take a different design.
 
 ## Rules that must always hold
 1. The lots bought equal the lots sold.
@@ -29,6 +40,7 @@
 8. Orders at one limit share by size, and then by time.
 9. Each row of the file reaches the library as written and in its place, and the report shows every
    fill and removal that the library returns.
+10. A refusal names an id or a side that's at fault.
 
 ## Other rules that a user would notice
 - A removed order never comes back, even if later removals would have made room for it.

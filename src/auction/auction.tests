@@ -38,6 +38,19 @@ test "the largest minimum is removed first, even if that trades less" {
   expect summary(orders) == "6 at 4.00: b 6, s 6; removed a 6"
 }
 
+test "a later order for one lot can undo an exact match, and leave nothing to trade" {
+  matched = [buy("a", 10, 4, minimum: 10), sell("s", 10, 4, minimum: 10)]
+  expect summary(matched) == "10 at 4.00: a 10, s 10"
+  expect summary(matched + [buy("b", 1, 4)]) == "none: b 0; removed a 9; removed s 1"
+}
+
+test "a bid whose minimum could never be met still moves the price" {
+  matched = [buy("a", 10, 12), sell("s", 10, 5)]
+  expect summary(matched, 6) == "10 at 6.00: a 10, s 10"
+  expect summary(matched + [buy("b", 5000, 11.99, minimum: 5000)], 6)
+    == "10 at 12.00: a 10, b 0, s 10"
+}
+
 test "of equal minimums, the latest is removed first" {
   orders = [
     sell("s", 6, 4, minimum: 6),
