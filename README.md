@@ -106,8 +106,12 @@ Nothing about the command is proved. These are only tested:
   orders, with shuffled columns, quotes, spaces and blank rows.
 - The report has the library's price, fills and removals, and nothing else: cell by cell, by running
   the command on drawn auctions of up to 150 orders. Its alignment is checked on one example.
+- Two stray quotes can't lose an order: at every pair of cell edges, in drawn files of up to 4.
+- Ids that look alike, as NOTES.md defines it, are refused, and a long id doesn't swell the rest of
+  the report: on drawn ids.
 - Bad rows, the wording of refusals, and the exit codes: by examples.
 
 As a check on the claims themselves, `clear` is compared with a slow model, on drawn auctions of up
 to 250 orders, with quantities and limits up to the largest allowed. test/run.sh runs the built
-command on 100,000 orders, and adds up its report.
+command on 100,000 orders, and adds up its report. test/library.sh adds the library to a new
+project, and calls it from there.
