@@ -70,7 +70,7 @@ test "a seller with a minimum is filled at last week's price" {
    with the largest minimum is removed, or the latest of those that tie, and it starts again at
    step 1. The report gives the share that it was offered, and the price at that try.
 
-Each removal costs another pass over the orders. A million orders with 134 removals took 2.5 s, and
+Each removal costs another pass over the orders. A million orders with 134 removals took 5 s, and
 30,000 orders at one limit, all of them removed, took 7 s.
 
 ## What's proved, and what's tested
