@@ -1,30 +1,7 @@
 # Notes
 
 ## Open questions about the spec
-1. **What is "leftover demand"?** It's taken at its word: the lots that buyers want at a price and
-   don't get. Less is better. Unsold supply doesn't count, so a shortage can push the price up from
-   last week's, but a glut doesn't push it down. Many exchanges count both sides instead.
-2. **What is "priority, size and time"?** Orders have no rank in the spec, so priority is the
-   better limit. Size is taken to mean shares in proportion to quantity, not largest first, and
-   time settles ties for an odd lot.
-3. **In what order are orders removed?** The spec asks for a stated order and gives none. It's one
-   at a time, the largest minimum first, and the latest of equal minimums. The largest is the
-   hardest to meet, and its lots may be enough for the others. That can cost volume: if 10 lots are
-   on sale, and all-or-nothing buyers of 10 and of 6 have the same limit, the first is removed, and
-   6 lots trade where 10 could have. It can cost all of it: an all-or-nothing buyer and seller of 10
-   trade with each other, but add a later bid for 1 lot at the same limit, and both are removed.
-   Filling one limit's orders in full, largest first, would keep that trade (question 2).
-4. **What if there's no price from last week?** Then the middle of the tied prices is taken,
-   rounded down to a cent. So a lone buyer at 1000.00 pays a seller at 5.00 a price of 502.50. The
-   alternative is to require a price, even in the first week.
-5. **Should a minimum that could never be met count as demand?** An order that gets nothing isn't
-   removed, so it does. With 10 lots on sale at 5.00, a bid for them at 12.00 and last week's price
-   at 6.00, they trade at 6.00. Add an all-or-nothing bid for 5,000 at 11.99, and they trade at
-   12.00. A seller could place that bid, and never have to buy. The alternative is to begin by
-   removing each order whose minimum is more than the other side offers within its limit.
-6. **How large can an auction be?** There's no limit, but the time grows as orders times removals,
-   so twice as many orders, all removed, take four times as long. README.md has timings. To remove
-   100,000 in seconds would take a different design.
+None.
 
 ## Rules that must always hold
 1. The lots bought equal the lots sold.
@@ -33,16 +10,34 @@
 4. Among the orders that remain, better prices fill completely before worse ones get anything.
 5. No other price would trade more among the orders that remain. Ties go to the least leftover
    demand, and then to the price closest to last week's.
-6. No order is lost or counted twice, and one is only removed for a share below its minimum. The
-   removal records the price and the share of the try that it came from.
+6. No order is lost or counted twice, and one is only removed for a share below its minimum, or for
+   being out of reach. The first kind records the price and the share of the try that it came from.
+   The second records the order's own limit, and the lots that were within its reach just then.
 7. Of the orders that are short at a try, the one with the largest minimum is removed, or the latest
    of those that tie.
 8. Orders at one limit share by size, and then by time.
 9. Each row of the file reaches the library as written and in its place, and the report shows every
    fill and removal that the library returns.
 10. A refusal names an id or a side that's at fault.
+11. No order that remains is out of reach, and no price is tried while one is. The lots *within
+    reach* of an order are the whole quantities of the other side's remaining orders that would
+    trade at its limit, whatever their own minimums. It's *out of reach* if those are above zero and
+    below its minimum.
+12. Orders that are out of reach are removed one at a time, looking again after each: the largest
+    minimum on either side first, or the latest of those that tie.
+13. Adding an order whose minimum is above the lots within its reach changes neither the price nor
+    the lots that anybody trades.
 
 ## Other rules that a user would notice
+- Leftover demand is unfilled buy lots alone. So a shortage can push the price up from last week's,
+  but a glut doesn't push it down.
+- Priority is the limit, then shares in proportion to quantity, then time. Orders have no other rank.
+- The short order with the largest minimum goes first even if that trades less. If 10 lots are on
+  sale, and all-or-nothing buyers of 10 and of 6 have the same limit, 6 trade.
+- A price from last week isn't required. With none, the middle of the tied prices is taken.
+- There's no limit on the number of orders. The time grows as orders times removals.
+- An order that's out of reach is still checked like any other, so its id, or its lots in its side's
+  total, can get the auction refused.
 - A removed order never comes back, even if later removals would have made room for it.
 - The price needn't be anybody's limit. It can be one cent above the best bid that gets nothing.
 - One run is one auction of one material. Nothing is saved, so last week's price has to be given.
