@@ -3,8 +3,14 @@ import ./orders {
   Lots, Order, Price, Quantity, Side, are_distinct, at_limit, on_side, total_lots, willing_lots,
 }
 
-// The best limit comes first, and equal limits are in the order that they were submitted.
-pub type Queue { pub readonly side: Side, pub readonly orders: List<Order> }
+// The best limit comes first, and equal limits are in the order that they were submitted. `times`
+// has each order's position among all that were submitted, on both sides.
+pub type Queue {
+  pub readonly side: Side,
+  pub readonly orders: List<Order>,
+  pub readonly times: List<Size>,
+}
+  claim @times.size == @orders.size
   claim every order in @orders { order.side == @side }
   claim every j in 0..@orders.size {
     every i in 0..j { not @orders[j].beats(@orders[i]) }
@@ -25,9 +31,13 @@ pub fn Queue.of(side: Side, submitted: [Order]) -> Queue? {
   claim if result is some(queue) { queue.side == side and is_permutation(queue.orders, own) }
   claim if result is some(queue) and are_distinct(submitted) { keeps_time(queue.orders, own) }
 
-  var orders = submitted.filter(order => order.side == side), total = 0
+  all_times = List.filled_by(submitted.size, time => Size(time))
+  var times = all_times.filter(time => submitted[time].side == side)
+  times.sort_by_int(time => submitted[time].rank())
+  orders = times.map(time => submitted[time])
+
+  var total = 0
   for order in orders { total = try total.checked_add(order.quantity) }
-  orders.sort_by_int(order => order.rank())
   prove every j in 0..orders.size {
     every i in 0..j {
       if orders[i].limit == orders[j].limit { appears_before(own, orders[i], orders[j]) }
@@ -41,13 +51,15 @@ pub fn Queue.of(side: Side, submitted: [Order]) -> Queue? {
     }
   }
 
-  Queue { side, orders }
+  Queue { side, orders, times }
 }
 
 pub fn Queue.remove(edit self, at: Size) -> Order {
   require at < @orders.size
   claim @side == old @side and @orders == (old @orders).without(at) and result == (old @orders)[at]
+  claim @times == (old @times).without(at)
 
+  _ = @times.remove(at)
   @orders.remove(at)
 }
 

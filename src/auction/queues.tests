@@ -14,6 +14,13 @@ test "each side is served by best limit, and then by time" {
   expect queue(:sell, orders).orders.map(order => order.id) == ["d", "b", "f"]
 }
 
+test "each order keeps its time among both sides, even after a removal" {
+  var buys = queue(:buy, [buy("a", 1, 5), sell("s", 1, 5), buy("b", 1, 6), buy("c", 1, 4)])
+  expect buys.times == [2, 0, 3]
+  expect buys.remove(1).id == "a"
+  expect buys.times == [2, 3]
+}
+
 test "the last order served is the one that holds the last lot" {
   buys = queue(:buy, [buy("a", 2, 9), buy("b", 3, 8)])
   expect buys.last_served(each(1, 2)) == 0
