@@ -21,6 +21,9 @@ internal fn Order.rank(self) -> Int {
   }
 }
 
+// Whether orders on opposite sides could trade with each other: the bid is at least the ask.
+internal fn Order.crosses(self, other: Order) -> Bool { @rank() <= -other.rank() }
+
 // The rest are terms for claims.
 
 pub spec fn Order.accepts(self, price: Price) -> Bool {
