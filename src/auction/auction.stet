@@ -9,6 +9,7 @@ import ./orders {
 import ./pricing { best_trade, is_best, is_best_price, same_lots_same_price, volume_at }
 import ./queues { Queue, keeps_time }
 import ./rationing { lots_ahead, ration, share_of }
+import ./reach { next_out_of_reach }
 import ./sharing { is_even_handed }
 
 pub type Trade = pricing.Trade
@@ -20,6 +21,7 @@ pub data Outcome { trade: Trade?, buys: List<Fill>, sells: List<Fill>, removals:
 pub data Fill { order: Order, lots: Lots }
 
 // The price that was being tried when an order was removed, and the share that it would have had.
+// For an order that was out of reach, they're its own limit, and the lots that were within reach.
 pub data Removal { order: Order, price: Price, offered: Lots }
 
 pub type Refusal = duplicate_id(Id) | too_many_lots(Side)
@@ -93,7 +95,8 @@ fn repeated_id(orders: [Order]) -> Id? {
   none
 }
 
-// Prices and rations again after each removal, until every minimum is met or nothing trades.
+// Prices and rations again after each removal, until every minimum is met or nothing trades. No
+// price is tried while an order is out of reach.
 // `submitted` is only for the claims, and isn't passed when the program runs.
 fn settle(
   take buys: Queue,
@@ -108,7 +111,7 @@ fn settle(
   claim removals_are_due(result.removals, submitted, last_price)
 
   var removals = List<Removal>()
-  while best_trade(buys, sells, last_price) is some(trade) {
+  loop {
     decreases buys.orders.size + sells.orders.size
 
     // The removals so far were right, and the queues hold the orders that they left.
@@ -117,6 +120,13 @@ fn settle(
 
     spec earlier = removals
     spec book = remaining(submitted, removals)
+    if next_out_of_reach(buys, sells) is some(found) {
+      order = if found.side == :buy { buys.remove(found.at) } else { sells.remove(found.at) }
+      removals.push(Removal { price: order.limit, offered: found.lots, order })
+      continue
+    }
+
+    trade = best_trade(buys, sells, last_price) else break
     proof shares_carry_over(buys, book, trade.volume)
     proof shares_carry_over(sells, book, trade.volume)
     proof price_carries_over(trade, buys.orders, sells.orders, book, last_price)

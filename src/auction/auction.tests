@@ -23,13 +23,23 @@ test "a removal can leave nothing to trade" {
   expect summary([buy("a", 5, 4), sell("s", 9, 4, minimum: 6)]) == "none: a 0; removed s 5"
 }
 
-test "an order that gets nothing isn't removed for its minimum" {
-  orders = [buy("a", 5, 5), buy("b", 9, 4, minimum: 9), sell("s", 5, 4)]
+test "an order that gets nothing isn't removed for a minimum that's within reach" {
+  orders = [buy("a", 5, 5), buy("b", 9, 4, minimum: 5), sell("s", 5, 4)]
   expect summary(orders, 5) == "5 at 5.00: a 5, b 0, s 5"
 }
 
-test "the largest minimum is removed first, which can save a smaller one" {
+test "an order that's out of reach is removed, even if it would have got nothing" {
+  orders = [buy("a", 5, 5), buy("b", 9, 4, minimum: 9), sell("s", 5, 4)]
+  expect summary(orders, 5) == "5 at 5.00: a 5, s 5; removed b 5"
+}
+
+test "an order that's out of reach is offered the lots within reach, and not a share" {
   orders = [buy("a", 90, 4, minimum: 50), buy("b", 10, 4, minimum: 5), sell("s", 10, 4)]
+  expect summary(orders) == "10 at 4.00: b 10, s 10; removed a 10"
+}
+
+test "the largest minimum is removed first, which can save a smaller one" {
+  orders = [buy("a", 90, 4, minimum: 10), buy("b", 10, 4, minimum: 5), sell("s", 10, 4)]
   expect summary(orders) == "10 at 4.00: b 10, s 10; removed a 9"
 }
 
@@ -44,11 +54,11 @@ test "a later order for one lot can undo an exact match, and leave nothing to tr
   expect summary(matched + [buy("b", 1, 4)]) == "none: b 0; removed a 9; removed s 1"
 }
 
-test "a bid whose minimum could never be met still moves the price" {
+test "a bid whose minimum could never be met doesn't move the price" {
   matched = [buy("a", 10, 12), sell("s", 10, 5)]
   expect summary(matched, 6) == "10 at 6.00: a 10, s 10"
   expect summary(matched + [buy("b", 5000, 11.99, minimum: 5000)], 6)
-    == "10 at 12.00: a 10, b 0, s 10"
+    == "10 at 6.00: a 10, s 10; removed b 10"
 }
 
 test "of equal minimums, the latest is removed first" {
@@ -64,6 +74,19 @@ test "of equal minimums, the latest is removed first" {
 
 test "the price is chosen again after a removal, and the crowded side can change" {
   orders = [
+    buy("a", 15, 9, minimum: 15),
+    buy("b", 4, 9),
+    buy("c", 1, 7),
+    sell("s", 10, 5, minimum: 5),
+    sell("t", 5, 5),
+  ]
+
+  expect summary(orders, 1) == "5 at 5.00: b 4, c 1, t 5; removed a 12; removed s 3"
+  expect clear(orders, 1).removals.map(removal => removal.price) == [7.01, 5]
+}
+
+test "orders that are out of reach are removed at their own limits" {
+  orders = [
     buy("a", 20, 9, minimum: 20),
     buy("b", 4, 7),
     sell("s", 10, 5, minimum: 5),
@@ -71,7 +94,7 @@ test "the price is chosen again after a removal, and the crowded side can change
   ]
 
   expect summary(orders, 1) == "4 at 6.00: b 4, t 4; removed a 15; removed s 4"
-  expect clear(orders, 1).removals.map(removal => removal.price) == [7.01, 5]
+  expect clear(orders, 1).removals.map(removal => removal.price) == [9, 5]
 }
 
 test "an order that was removed doesn't come back" {

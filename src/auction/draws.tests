@@ -36,6 +36,18 @@ pub fn auction(edit rng: Rng, most_orders: Int) -> Auction {
   Auction { orders, last_price: if rng.chance(0.3) { none } else { last_price } }
 }
 
+// Draws an auction in which most bids are below most asks, so that many orders are out of reach.
+pub fn thin_auction(edit rng: Rng, most_orders: Int) -> Auction {
+  var drawn = auction(edit rng, most_orders)
+  divide = drawn.orders.first()?.limit else return drawn
+  crossing_chance = one_of(edit rng, [0.02, 0.1, 0.25])
+  for edit order in drawn.orders {
+    order.side = if (order.limit < divide) != rng.chance(crossing_chance) { :buy } else { :sell }
+  }
+
+  drawn
+}
+
 pub fn one_of<T: Copy>(edit rng: Rng, choices: [T]) -> T { choices[rng.below(choices.size)] }
 
 // Draws from low to high, and leans toward the two ends.

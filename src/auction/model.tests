@@ -100,9 +100,23 @@ fn best_first(fills: [Fill], side: Side) -> List<Fill> {
   listed
 }
 
+fn model_reach(orders: [Order], order: Order) -> Int {
+  lots_on_offer(orders, if order.side == :buy { :sell } else { :buy }, order.limit)
+}
+
 fn model_outcome(submitted: [Order], last_price: Price?) -> Outcome {
   var orders = copy submitted, removals = List<Removal>()
   loop {
+    out_of_reach = List
+      .filled_by(orders.size, at => at)
+      .filter(at => 0 < model_reach(orders, orders[at]) < orders[at].minimum)
+    if out_of_reach.max_by(at => (orders[at].minimum, at)) is some(first) {
+      offered = model_reach(orders, orders[first])
+      order = orders.remove(first)
+      removals.push(Removal { order, price: order.limit, offered })
+      continue
+    }
+
     trade = model_trade(orders, last_price)
     fills = model_fills(orders, trade?.volume else 0)
 
@@ -127,10 +141,21 @@ test "the outcome matches the model's" (drafts: List<Draft>, last_cents: u8?) {
   expect auction.clear(orders, last_price) == model_outcome(orders, last_price)
 }
 
+// Spells the removals in order, with an r for one that was out of reach and an s for a short one.
+fn removal_kinds(submitted: [Order], outcome: Outcome) -> Text {
+  var orders = copy submitted, kinds = ""
+  for removal in outcome.removals {
+    kinds.push(if model_reach(orders, removal.order) < removal.order.minimum { 'r' } else { 's' })
+    orders.retain(order => order != removal.order)
+  }
+
+  kinds
+}
+
 // Generated lists are often too short to need several removals, so these are drawn to be crowded.
 test "the outcome matches the model's in crowded auctions" {
-  var rng = random.new(1), with_several_removals = 0
-  for _ in 0..2000 {
+  var rng = random.new(1), with_several_removals = 0, kinds = List<Text>()
+  for _ in 0..5000 {
     drafts = List.filled_by(2 + rng.below(20), _ => {
       Draft {
         side: Side.all[rng.below(2)],
@@ -145,9 +170,13 @@ test "the outcome matches the model's in crowded auctions" {
     outcome = auction.clear(orders, last_price)
     expect outcome == model_outcome(orders, last_price)
     if outcome.removals.size > 1 { with_several_removals += 1 }
+    kinds.push(removal_kinds(orders, outcome))
   }
 
-  expect with_several_removals > 200
+  expect with_several_removals > 500
+
+  // Each kind of removal follows each kind.
+  for pair in ["rr", "rs", "sr", "ss"] { expect kinds.count(each => each.contains(pair)) >= 20 }
 }
 
 test "the outcome matches the model's in an auction of any shape" (seed: Int) {
@@ -158,12 +187,13 @@ test "the outcome matches the model's in an auction of any shape" (seed: Int) {
 
 test "the outcome matches the model's in large auctions" {
   set_time_limit(120s)
-  var rng = random.new(2), outcomes = List<Outcome>()
+  var rng = random.new(2), outcomes = List<Outcome>(), kinds = List<Text>()
   for _ in 0..200 {
     Auction { orders, last_price } = draws.auction(edit rng, most_orders: 250)
     outcome = auction.clear(orders, last_price)
     expect outcome == model_outcome(orders, last_price)
     outcomes.push(outcome)
+    kinds.push(removal_kinds(orders, outcome))
   }
 
   // The draws reach the cases that the small auctions can't.
@@ -173,4 +203,19 @@ test "the outcome matches the model's in large auctions" {
   expect with_removals.count(outcome => outcome.removals[0].offered > 1 << 32) >= 10
   expect with_removals.count(outcome => outcome.removals[0].price.units > 1 << 32) >= 10
   expect with_removals.count(outcome => outcome.removals.size > 40) >= 5
+  expect kinds.count(each => each.count("s") > 40) >= 5
+}
+
+test "the outcome matches the model's in thin auctions" {
+  set_time_limit(120s)
+  var rng = random.new(3), kinds = List<Text>()
+  for _ in 0..3000 {
+    Auction { orders, last_price } = draws.thin_auction(edit rng, most_orders: 80)
+    outcome = auction.clear(orders, last_price)
+    expect outcome == model_outcome(orders, last_price)
+    kinds.push(removal_kinds(orders, outcome))
+  }
+
+  expect kinds.count(each => each.count("r") > 10) >= 10
+  expect kinds.count(each => each.contains("sr")) >= 5
 }
