@@ -111,6 +111,7 @@ fn settle(
   claim removals_are_due(result.removals, submitted, last_price)
 
   var removals = List<Removal>()
+  var just_short: Order? = none  // The last order that was removed, if a try removed it.
   loop {
     decreases buys.orders.size + sells.orders.size
 
@@ -120,9 +121,10 @@ fn settle(
 
     spec earlier = removals
     spec book = remaining(submitted, removals)
-    if next_out_of_reach(buys, sells) is some(found) {
+    if next_out_of_reach(buys, sells, just_short) is some(found) {
       order = if found.side == :buy { buys.remove(found.at) } else { sells.remove(found.at) }
       removals.push(Removal { price: order.limit, offered: found.lots, order })
+      just_short = none
       continue
     }
 
@@ -146,6 +148,7 @@ fn settle(
       return Outcome { trade, buys: filled(buys, bought), sells: filled(sells, sold), removals }
     }
 
+    just_short = removals.last()?.order
     proof one_more_removal(earlier, removals[earlier.size], submitted, last_price)
   }
 

@@ -21,8 +21,10 @@ internal fn Order.rank(self) -> Int {
   }
 }
 
-// Whether orders on opposite sides could trade with each other: the bid is at least the ask.
-internal fn Order.crosses(self, other: Order) -> Bool { @rank() <= -other.rank() }
+// Whether two orders could trade with each other: one is a bid that's at least the other's ask.
+internal fn Order.crosses(self, other: Order) -> Bool {
+  @side != other.side and @rank() <= -other.rank()
+}
 
 // The rest are terms for claims.
 

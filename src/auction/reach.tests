@@ -1,9 +1,8 @@
-import ./orders { Order }
 import ./samples { buy, queue, sell }
 
 // The id of the next order to go, and the lots within its reach.
-fn next(orders: [Order]) -> Text {
-  found = next_out_of_reach(queue(:buy, orders), queue(:sell, orders)) else return "none"
+fn next(orders: [Order], removed: Order? = none) -> Text {
+  found = next_out_of_reach(queue(:buy, orders), queue(:sell, orders), removed) else return "none"
   "{queue(found.side, orders).orders[found.at].id} {found.lots}"
 }
 
@@ -36,4 +35,9 @@ test "the largest minimum on either side goes first, and then the latest" {
   expect next(small + [b, s, a]) == "a 1"
   expect next(small + [sell("t", 6, 7, minimum: 6), a, b, s]) == "t 1"
   expect next(small + [buy("c", 6, 3, minimum: 6), a, b, s]) == "c 1"
+}
+
+test "after a removal, the orders that it crossed are looked at, up to its very limit" {
+  expect next([buy("a", 9, 5, minimum: 9), sell("s", 4, 1)], removed: sell("t", 5, 5)) == "a 4"
+  expect next([sell("s", 9, 5, minimum: 9), buy("a", 4, 9)], removed: buy("b", 5, 5)) == "s 4"
 }
