@@ -7,9 +7,12 @@ import ./orders {
   Id, Lots, Order, Price, Side, are_distinct, at_limit, on_side, total_lots, willing_lots,
 }
 import ./pricing { best_trade, is_best, is_best_price, same_lots_same_price, volume_at }
-import ./queues { Queue, keeps_time }
+import ./queues { Queue, filter_keeps_order, has_true_times, keeps_time }
 import ./rationing { lots_ahead, ration, share_of }
-import ./reach { next_out_of_reach }
+import ./reach {
+  OutOfReach, has_none_to_go, has_none_ahead, is_out_of_reach, lots_within_reach, next_out_of_reach,
+  is_to_blame, reaches,
+}
 import ./sharing { is_even_handed }
 
 pub type Trade = pricing.Trade
@@ -55,7 +58,10 @@ pub fn clear(orders: [Order], last_price: Price?) -> Outcome fails Refusal {
   // No order is lost, changed or listed twice.
   claim if succeeds { is_permutation(result.all_orders(), orders) }
 
-  // Each removal is the one that its try called for, at that try's price and share.
+  // No order that remains is out of reach.
+  claim if succeeds { none_out_of_reach(remaining(orders, result.removals)) }
+
+  // Each removal is the one that was called for just then, with its true figures.
   claim if succeeds { removals_are_due(result.removals, orders, last_price) }
 
   // Nobody is removed while there's enough to go round at their limit.
@@ -106,6 +112,8 @@ fn settle(
 ) -> Outcome {
   require buys.side == :buy and sells.side == :sell
   proved require are_queues_for(buys, sells, submitted)
+  proved require has_true_times(buys, submitted) and has_true_times(sells, submitted)
+  claim none_out_of_reach(remaining(submitted, result.removals))
   claim result.keeps_rules(last_price)
   claim result.serves(remaining(submitted, result.removals))
   claim removals_are_due(result.removals, submitted, last_price)
@@ -118,16 +126,29 @@ fn settle(
     // The removals so far were right, and the queues hold the orders that they left.
     invariant removals_are_due(removals, submitted, last_price)
     invariant are_queues_for(buys, sells, remaining(submitted, removals))
+    invariant has_true_times(buys, submitted) and has_true_times(sells, submitted)
+    invariant is_to_blame(buys, sells, just_short) and is_to_blame(sells, buys, just_short)
 
     spec earlier = removals
     spec book = remaining(submitted, removals)
     if next_out_of_reach(buys, sells, just_short) is some(found) {
-      order = if found.side == :buy { buys.remove(found.at) } else { sells.remove(found.at) }
+      order = if found.side == :buy {
+        proof out_of_reach_is_due(buys, sells, found, submitted, removals, last_price)
+        proof removal_keeps_queues(buys, sells, found.at, book)
+        buys.remove(found.at)
+      } else {
+        proof out_of_reach_is_due(sells, buys, found, submitted, removals, last_price)
+        proof removal_keeps_queues(sells, buys, found.at, book)
+        sells.remove(found.at)
+      }
+
       removals.push(Removal { price: order.limit, offered: found.lots, order })
       just_short = none
+      proof one_more_removal(earlier, removals[earlier.size], submitted, last_price)
       continue
     }
 
+    proof all_are_within_reach(buys, sells, book)
     trade = best_trade(buys, sells, last_price) else break
     proof shares_carry_over(buys, book, trade.volume)
     proof shares_carry_over(sells, book, trade.volume)
@@ -149,6 +170,7 @@ fn settle(
     }
 
     just_short = removals.last()?.order
+    proof only_the_removed_is_lost(buys, sells, book, removals[earlier.size].order)
     proof one_more_removal(earlier, removals[earlier.size], submitted, last_price)
   }
 

@@ -42,7 +42,6 @@ proof fn dropping_keeps_list(listed: [Order], side: Side, book: [Order], gone: O
 // After a removal, the two queues list what's left of the book.
 proof fn removal_keeps_queues(own: Queue, other: Queue, at: Int, book: [Order]) {
   require are_distinct(book),
-    are_distinct(own.orders),
     lists_side(own.orders, own.side, book),
     lists_side(other.orders, other.side, book)
   require own.side != other.side, 0 <= at < own.orders.size
@@ -53,6 +52,7 @@ proof fn removal_keeps_queues(own: Queue, other: Queue, at: Int, book: [Order]) 
   claim lists_side(own.orders.without(at), own.side, rest)
   claim lists_side(other.orders, other.side, rest)
 
+  shares_carry_over(own, book, 0)
   dropping_keeps_list(own.orders, own.side, book, gone)
   dropping_keeps_list(other.orders, other.side, book, gone)
   dropping_takes_one(own.orders, at)
@@ -117,11 +117,6 @@ proof fn partly_filled_are_peers(book: [Order], a: Order, b: Order, price: Price
   prove if b.beats(a) { willing_lots(rivals, b.limit) <= lots_ahead(a, rivals) }
 }
 
-proof fn filter_keeps_order(orders: [Order], a: Order, b: Order, keep: fn(Order) -> Bool) {
-  require keep(a), keep(b)
-  claim appears_before(orders.filter(keep), a, b) == appears_before(orders, a, b)
-}
-
 proof fn peers_are_listed_by_time(listed: [Order], book: [Order], a: Order, b: Order) {
   require lists_side(listed, a.side, book), a.side == b.side, a.limit == b.limit
   claim appears_before(listed, a, b) == appears_before(book, a, b)
@@ -147,7 +142,7 @@ proof fn removal_is_due(
 ) {
   spec orders = queue.orders
 
-  require are_distinct(orders), lists_side(orders, queue.side, book)
+  require are_distinct(orders), lists_side(orders, queue.side, book), none_out_of_reach(book)
   require is_best(trade, on_side(book, :buy), on_side(book, :sell), last_price)
   require shares.size == orders.size, 0 <= at < orders.size, 0 < shares[at] < orders[at].minimum
   require every i, order in orders { shares[i] == share_in(book, order, trade.volume) }
@@ -160,15 +155,128 @@ proof fn removal_is_due(
 
   spec gone = orders[at]
   prove every other in book {
-    if 0 < share_in(book, other, trade.volume) < other.minimum {
-      other.minimum < gone.minimum
-        or other.minimum == gone.minimum and not appears_before(book, gone, other)
-    }
+    if 0 < share_in(book, other, trade.volume) < other.minimum { goes_first(gone, other, book) }
   } by {
     partly_filled_are_peers(book, gone, other, trade.price)
     lists_its_side(orders, queue.side, book, other)
     peers_are_listed_by_time(orders, book, gone, other)
   }
+}
+
+// The lots within an order's reach are the same in the other queue as in the book.
+proof fn reach_carries_over(order: Order, other: Queue, book: [Order]) {
+  require lists_side(other.orders, other.side, book), order.side != other.side
+  claim lots_within_reach(order, other.orders) == lots_within_reach(order, book)
+
+  unfold lists_side(other.orders, other.side, book)
+  prove lots_within_reach(order, on_side(book, other.side)) == lots_within_reach(order, book)
+}
+
+proof fn all_are_within_reach(buys: Queue, sells: Queue, book: [Order]) {
+  require buys.side == :buy, sells.side == :sell, are_queues_for(buys, sells, book)
+  require has_none_to_go(buys, sells), has_none_to_go(sells, buys)
+  claim none_out_of_reach(book)
+
+  prove every order in book { not is_out_of_reach(order, book) } by {
+    lists_its_side(buys.orders, :buy, book, order)
+    lists_its_side(sells.orders, :sell, book, order)
+    if order.side == :buy {
+      reach_carries_over(order, sells, book)
+    } else {
+      reach_carries_over(order, buys, book)
+    }
+  }
+}
+
+proof fn dropping_keeps_reach(order: Order, book: [Order], gone: Order) {
+  claim if not reaches(order, gone) {
+    lots_within_reach(order, book.filter(other => other != gone)) == lots_within_reach(order, book)
+  }
+}
+
+// A removal can only put an order out of reach if that order could reach it.
+proof fn only_the_removed_is_lost(buys: Queue, sells: Queue, book: [Order], gone: Order) {
+  spec rest = book.filter(order => order != gone)
+
+  require buys.side == :buy, sells.side == :sell, are_queues_for(buys, sells, rest)
+  require none_out_of_reach(book)
+
+  claim is_to_blame(buys, sells, gone) and is_to_blame(sells, buys, gone)
+
+  unfold none_out_of_reach(book)
+  prove every order in buys.orders {
+    if is_out_of_reach(order, sells.orders) { reaches(order, gone) }
+  } by {
+    lists_its_side(buys.orders, :buy, rest, order)
+    reach_carries_over(order, sells, rest)
+    dropping_keeps_reach(order, book, gone)
+  }
+
+  prove every order in sells.orders {
+    if is_out_of_reach(order, buys.orders) { reaches(order, gone) }
+  } by {
+    lists_its_side(sells.orders, :sell, rest, order)
+    reach_carries_over(order, buys, rest)
+    dropping_keeps_reach(order, book, gone)
+  }
+}
+
+proof fn removals_keep_order(submitted: [Order], removals: [Removal], a: Order, b: Order) {
+  claim if appears_before(remaining(submitted, removals), a, b) { appears_before(submitted, a, b) }
+
+  if removals.last() is some(last) {
+    spec earlier = removals[..removals.size - 1]
+    removals_keep_order(submitted, earlier, a, b)
+    if a != last.order and b != last.order {
+      filter_keeps_order(remaining(submitted, earlier), a, b, order => order != last.order)
+    }
+  }
+}
+
+// The order that's first to go by the queues' times is the first to go from the book.
+proof fn out_of_reach_is_due(
+  own: Queue,
+  other: Queue,
+  found: OutOfReach,
+  submitted: [Order],
+  removals: [Removal],
+  last_price: Price?,
+) {
+  spec book = remaining(submitted, removals)
+
+  require are_distinct(submitted), own.side != other.side
+  require lists_side(own.orders, own.side, book), lists_side(other.orders, other.side, book)
+  require has_true_times(own, submitted), has_true_times(other, submitted)
+  require found.is_first_in(own, other)
+  require has_none_ahead(other, own, (own.orders[found.at].minimum, own.times[found.at]))
+
+  spec gone = own.orders[found.at]
+  claim Removal { order: gone, price: gone.limit, offered: found.lots }.is_due(book, last_price)
+
+  lists_its_side(own.orders, own.side, book, gone)
+  reach_carries_over(gone, other, book)
+  prove not none_out_of_reach(book)
+  prove every rival in book {
+    if is_out_of_reach(rival, book) { goes_first(gone, rival, book) }
+  } by {
+    removals_keep_order(submitted, removals, gone, rival)
+    if rival.side == own.side {
+      lists_its_side(own.orders, own.side, book, rival)
+      reach_carries_over(rival, other, book)
+      prove goes_first(gone, rival, submitted)
+    } else {
+      lists_its_side(other.orders, other.side, book, rival)
+      reach_carries_over(rival, own, book)
+      prove goes_first(gone, rival, submitted)
+    }
+  }
+}
+
+proof fn out_of_reach_is_crowded_out(order: Order, book: [Order]) {
+  require book.has(order), is_out_of_reach(order, book)
+  claim is_crowded_out(order, book)
+
+  prove willing_lots(on_side(book, order.side), order.limit) >= order.quantity
 }
 
 proof fn removal_is_crowded_out(
@@ -185,7 +293,11 @@ proof fn removal_is_crowded_out(
   spec removal = removals[at]
   spec volume = volume_at(on_side(book, :buy), on_side(book, :sell), removal.price)
   prove removal.is_due(book, last_price)
-  partly_filled_is_marginal(book, removal.order, volume)
+  if none_out_of_reach(book) {
+    partly_filled_is_marginal(book, removal.order, volume)
+  } else {
+    out_of_reach_is_crowded_out(removal.order, book)
+  }
 }
 
 proof fn one_more_removal(

@@ -23,6 +23,13 @@ pub spec fn keeps_time(listed: [Order], submitted: [Order]) -> Bool {
   every limit: Price { at_limit(listed, limit) == at_limit(submitted, limit) }
 }
 
+// Whether each order's time is its position among those that were submitted.
+pub spec fn has_true_times(queue: Queue, submitted: [Order]) -> Bool {
+  every at, order in queue.orders {
+    queue.times[at] < submitted.size and submitted[queue.times[at]] == order
+  }
+}
+
 // Picks out one side's orders. Returns none if their lots add up to more than an Int holds.
 pub fn Queue.of(side: Side, submitted: [Order]) -> Queue? {
   spec own = on_side(submitted, side)
@@ -30,11 +37,11 @@ pub fn Queue.of(side: Side, submitted: [Order]) -> Queue? {
   claim (result is none) == (total_lots(own) > Int.max_value())
   claim if result is some(queue) { queue.side == side and is_permutation(queue.orders, own) }
   claim if result is some(queue) and are_distinct(submitted) { keeps_time(queue.orders, own) }
+  claim if result is some(queue) { has_true_times(queue, submitted) }
 
-  all_times = List.filled_by(submitted.size, time => Size(time))
-  var times = all_times.filter(time => submitted[time].side == side)
-  times.sort_by_int(time => submitted[time].rank())
+  times = times_by_rank(side, submitted)
   orders = times.map(time => submitted[time])
+  prove orders == orders_at(times, submitted)
 
   var total = 0
   for order in orders { total = try total.checked_add(order.quantity) }
@@ -42,6 +49,10 @@ pub fn Queue.of(side: Side, submitted: [Order]) -> Queue? {
     every i in 0..j {
       if orders[i].limit == orders[j].limit { appears_before(own, orders[i], orders[j]) }
     }
+  } by {
+    prove times[i] < times[j]
+    prove appears_before(submitted, submitted[times[i]], submitted[times[j]])
+    filter_keeps_order(submitted, orders[i], orders[j], order => order.side == side)
   }
 
   prove if are_distinct(submitted) { keeps_time(orders, own) } by {
@@ -52,6 +63,43 @@ pub fn Queue.of(side: Side, submitted: [Order]) -> Queue? {
   }
 
   Queue { side, orders, times }
+}
+
+// Returns the positions of one side's orders, in the order that they're served.
+fn times_by_rank(side: Side, submitted: [Order]) -> List<Size> {
+  claim every time in result { time < submitted.size and submitted[time].side == side }
+  claim is_permutation(orders_at(result, submitted), on_side(submitted, side))
+  claim every j in 0..result.size {
+    every i in 0..j {
+      (submitted[result[i]].rank(), result[i]) < (submitted[result[j]].rank(), result[j])
+    }
+  }
+
+  var times = List<Size>()
+  for now, order in submitted {
+    invariant every time in times { time < now and submitted[time].side == side }
+    invariant every j in 0..times.size {
+      every i in 0..j { times[i] < times[j] }
+    }
+
+    invariant orders_at(times, submitted) == on_side(submitted[..now], side)
+
+    if order.side == side { times.push(now) }
+  }
+
+  spec unsorted = times
+  times.sort_by_int(time => submitted[time].rank())
+  proof permutation_map(times, unsorted, time => submitted_at(time, submitted))
+  times
+}
+
+spec fn orders_at(times: [Size], submitted: [Order]) -> [Order] {
+  times.map(time => submitted_at(time, submitted))
+}
+
+// A spec needs a value for every time, though no time that's used is past the end.
+spec fn submitted_at(time: Size, submitted: [Order]) -> Order {
+  submitted.get(time) else Order { id: "nobody", side: :buy, quantity: 1, limit: 0 }
 }
 
 pub fn Queue.remove(edit self, at: Size) -> Order {
@@ -105,6 +153,11 @@ pub proof fn unwilling_from(queue: Queue, at: Int, price: Price) {
 proof fn filter_keeps_distinct(orders: [Order], keep: fn(Order) -> Bool) {
   require are_distinct(orders)
   claim are_distinct(orders.filter(keep))
+}
+
+pub proof fn filter_keeps_order(orders: [Order], a: Order, b: Order, keep: fn(Order) -> Bool) {
+  require keep(a), keep(b)
+  claim appears_before(orders.filter(keep), a, b) == appears_before(orders, a, b)
 }
 
 spec fn time_of(order: Order, submitted: [Order]) -> Int { submitted.find(order) else -1 }

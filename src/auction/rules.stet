@@ -42,7 +42,7 @@ spec fn keeps_size_and_time(fills: [Fill]) -> Bool {
   }
 }
 
-// An order is only removed for a share below its minimum, at a price that it accepts.
+// An order is only removed when it's offered less than its minimum, at a price that it accepts.
 spec fn Removal.is_justified(self) -> Bool {
   0 < @offered < @order.minimum and @order.accepts(@price)
 }
@@ -71,11 +71,43 @@ spec fn share_in(book: [Order], order: Order, volume: Int) -> Int {
   share_of(order, on_side(book, order.side), volume)
 }
 
+spec fn none_out_of_reach(book: [Order]) -> Bool {
+  opaque
+  every order in book { not is_out_of_reach(order, book) }
+}
+
+// Whether this is the removal that the book calls for. There's no try while an order is out of
+// reach.
+spec fn Removal.is_due(self, book: [Order], last_price: Price?) -> Bool {
+  opaque
+  if none_out_of_reach(book) {
+    @is_first_short(book, last_price)
+  } else {
+    @is_first_out_of_reach(book)
+  }
+}
+
+// The order is out of reach, and the figures are its limit and the lots within its reach. No order
+// that's out of reach on either side has a larger minimum, and none with the same came later.
+spec fn Removal.is_first_out_of_reach(self, book: [Order]) -> Bool {
+  book.has(@order)
+    and is_out_of_reach(@order, book)
+    and @price == @order.limit
+    and @offered == lots_within_reach(@order, book)
+    and every other in book {
+      if is_out_of_reach(other, book) { goes_first(@order, other, book) }
+    }
+}
+
+spec fn goes_first(order: Order, other: Order, book: [Order]) -> Bool {
+  other.minimum < order.minimum
+    or other.minimum == order.minimum and not appears_before(book, order, other)
+}
+
 // Whether this is what a try at the book calls for. The price is the best one, the order's share
 // is the one recorded, and it's short. No short order on either side has a larger minimum, and none
 // with the same minimum came later.
-spec fn Removal.is_due(self, book: [Order], last_price: Price?) -> Bool {
-  opaque
+spec fn Removal.is_first_short(self, book: [Order], last_price: Price?) -> Bool {
   buys = on_side(book, :buy)
   sells = on_side(book, :sell)
   volume = volume_at(buys, sells, @price)
@@ -84,10 +116,7 @@ spec fn Removal.is_due(self, book: [Order], last_price: Price?) -> Bool {
     and @offered == share_in(book, @order, volume)
     and 0 < @offered < @order.minimum
     and every other in book {
-      if 0 < share_in(book, other, volume) < other.minimum {
-        other.minimum < @order.minimum
-          or other.minimum == @order.minimum and not appears_before(book, @order, other)
-      }
+      if 0 < share_in(book, other, volume) < other.minimum { goes_first(@order, other, book) }
     }
 }
 
