@@ -1,3 +1,5 @@
+import random
+import ./draws { Auction }
 import ./samples { buy, sell }
 
 // Sums up an outcome as in "5 at 4.00: a 5, b 0, s 5; removed c 2".
@@ -111,4 +113,45 @@ test "a side with more lots than can be counted is refused" {
   expect clear([buy("a", most, 1), buy("b", 1, 1)], none) fails :too_many_lots(:buy)
   expect clear([sell("s", most, 1), sell("t", 1, 1)], none) fails :too_many_lots(:sell)
   expect summary([buy("a", most, 1), sell("s", most, 1)]) == "{most} at 1.00: a {most}, s {most}"
+}
+
+fn trades(outcome: Outcome) -> List<Fill> {
+  (outcome.buys + outcome.sells).filter(fill => fill.lots > 0)
+}
+
+test "adding an order whose minimum is beyond its reach changes no price and no trade" (seed: Int) {
+  var rng = random.new(seed)
+  Auction { orders, last_price } = if rng.chance(0.5) {
+    draws.auction(edit rng, most_orders: 20)
+  } else {
+    draws.thin_auction(edit rng, most_orders: 20)
+  }
+
+  before = clear(orders, last_price)
+  for side in Side.all {
+    room = Int.max_value() - orders.filter(order => order.side == side).sum(order => order.quantity)
+    for limit in Set.of(orders.map(order => order.limit)) {
+      reached = orders.filter(order => {
+        order.side != side
+          and if side == :buy { order.limit <= limit } else { order.limit >= limit }
+      })
+
+      lots = reached.sum(order => order.quantity)
+      if lots >= room { continue }  // Its side would be refused for too many lots.
+
+      for minimum in [lots + 1, room] {
+        var more = copy orders
+        more.insert(rng.between(0, orders.size), Order {
+          id: "added",
+          side,
+          quantity: room,
+          limit,
+          minimum,
+        })
+
+        after = clear(more, last_price)
+        expect after.trade == before.trade and trades(after) == trades(before)
+      }
+    }
+  }
 }
