@@ -1,5 +1,5 @@
 // Chooses the one price at which everybody trades.
-import ./orders { Lots, Money, Order, Price, Quantity, total_lots, willing_lots }
+import ./orders { Lots, Money, Order, Price, Quantity, on_side, total_lots, willing_lots }
 import ./queues { Queue, unwilling_from, willing_through }
 
 // A price, and the number of lots that change hands at it.
@@ -186,5 +186,84 @@ pub proof fn same_lots_same_price(
   prove every price: Price {
     willing_lots(buys, price) == willing_lots(other_buys, price)
       and willing_lots(sells, price) == willing_lots(other_sells, price)
+  }
+}
+
+// Whether two auctions trade the same volume at a price, and if that's any, have the same demand.
+pub spec fn trade_alike(
+  buys: [Order],
+  sells: [Order],
+  other_buys: [Order],
+  other_sells: [Order],
+  price: Price,
+) -> Bool {
+  volume = volume_at(buys, sells, price)
+  volume == volume_at(other_buys, other_sells, price)
+    and if volume > 0 { willing_lots(buys, price) == willing_lots(other_buys, price) }
+}
+
+// The price doesn't depend on what's offered at prices where nothing trades.
+pub proof fn same_trading_same_price(
+  chosen: Price,
+  buys: [Order],
+  sells: [Order],
+  other_buys: [Order],
+  other_sells: [Order],
+  last_price: Price?,
+) {
+  require every price: Price { trade_alike(buys, sells, other_buys, other_sells, price) }
+  require volume_at(buys, sells, chosen) > 0, is_best_price(chosen, buys, sells, last_price)
+  claim is_best_price(chosen, other_buys, other_sells, last_price)
+
+  prove every price: Price {
+    not is_better(price, chosen, other_buys, other_sells, last_price)
+  } by {
+    prove not is_better(price, chosen, buys, sells, last_price)
+  }
+
+  prove every price: Price {
+    is_better(chosen, price, buys, sells, none)
+      == is_better(chosen, price, other_buys, other_sells, none)
+  }
+
+  prove every low: Price {
+    every high: Price {
+      if are_tied_prices(low, high, chosen, buys, sells) {
+        are_tied_prices(low, high, chosen, other_buys, other_sells)
+      }
+    }
+  }
+
+  prove if last_price is none { is_middle(chosen, other_buys, other_sells) }
+}
+
+proof fn demand_falls_and_supply_rises(book: [Order], low: Price, high: Price) {
+  require low <= high
+  claim willing_lots(on_side(book, :buy), low) >= willing_lots(on_side(book, :buy), high)
+  claim willing_lots(on_side(book, :sell), low) <= willing_lots(on_side(book, :sell), high)
+}
+
+// Only one price is the best.
+pub proof fn best_price_is_unique(a: Price, b: Price, book: [Order], last_price: Price?) {
+  spec buys = on_side(book, :buy)
+  spec sells = on_side(book, :sell)
+
+  require is_best_price(a, buys, sells, last_price), is_best_price(b, buys, sells, last_price)
+
+  claim a == b
+
+  prove not is_better(a, b, buys, sells, last_price)
+    and not is_better(b, a, buys, sells, last_price)
+  if last_price is some(last) {
+    // If they were on either side of last week's price, that would be better than both.
+    if min(a, b) <= last <= max(a, b) {
+      demand_falls_and_supply_rises(book, min(a, b), last)
+      demand_falls_and_supply_rises(book, last, max(a, b))
+      prove not is_better(last, a, buys, sells, last_price)
+    }
+  } else {
+    prove every price: Price {
+      is_better(a, price, buys, sells, none) == is_better(b, price, buys, sells, none)
+    }
   }
 }
