@@ -1,14 +1,14 @@
 // The library's entry point, which clears a sealed auction at one price.
 pub module
 
-part rules, proofs, idle
+part rules, proofs, idle, swaying
 
 import ./orders {
   Id, Lots, Order, Price, Side, are_distinct, at_limit, on_side, total_lots, willing_lots,
 }
 import ./pricing {
-  best_trade, is_best, is_best_price, same_lots_same_price, same_trading_same_price, trade_alike,
-  volume_at,
+  best_price_is_unique, best_trade, is_best, is_best_price, same_lots_same_price,
+  same_trading_same_price, trade_alike, volume_at,
 }
 import ./queues { Queue, filter_keeps_order, has_true_times, keeps_time }
 import ./rationing { lots_ahead, ration, share_of }

@@ -177,3 +177,27 @@ spec fn is_repeated(id: Id, orders: [Order]) -> Bool {
 spec fn has_too_many_lots(orders: [Order], side: Side) -> Bool {
   total_lots(on_side(orders, side)) > Int.max_value()
 }
+
+spec fn Outcome.trades(self, fill: Fill) -> Bool {
+  fill.lots > 0 and (@buys.has(fill) or @sells.has(fill))
+}
+
+// The price and the volume are the same, and the same orders trade the same lots.
+spec fn have_same_trades(a: Outcome, b: Outcome) -> Bool {
+  a.trade == b.trade and every fill: Fill { a.trades(fill) == b.trades(fill) }
+}
+
+// An order whose minimum is above the lots within its reach changes neither the price nor the lots
+// that anybody trades, wherever it's added.
+pub proof fn unreachable_minimum_sways_nothing(orders: [Order], added: Size, last_price: Price?) {
+  require added < orders.size, lots_within_reach(orders[added], orders) < orders[added].minimum
+
+  spec others = orders.without(added)
+  claim if clear(orders, last_price) returns after and clear(others, last_price) returns before {
+    have_same_trades(after, before)
+  }
+
+  if clear(orders, last_price) returns after and clear(others, last_price) returns before {
+    adding_keeps_trades(orders, added, after, before, last_price)
+  }
+}
