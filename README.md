@@ -60,32 +60,53 @@ test "a seller with a minimum is filled at last week's price" {
 ```
 
 ## How it clears
-1. **Price.** Of all prices in whole cents, it takes those that trade the most lots. Of those, it
+1. **Reach.** The lots within reach of an order are the whole quantities of the other side's
+   remaining orders that would trade at its limit, whatever their own minimums. It's out of reach if
+   those are above zero and below its minimum. Such orders are removed one at a time, looking again
+   after each: the largest minimum on either side first, or the latest of those that tie. The report
+   gives the lots that were within reach as "Offered", and the order's own limit as "At price". An
+   order with nothing within reach stays, unfilled.
+2. **Price.** Of all prices in whole cents, it takes those that trade the most lots. Of those, it
    takes the ones that leave the least demand unfilled, and then the one closest to last week's
    price. With no price from last week, it takes the middle one, rounding down.
-2. **Rationing.** Better limits fill first. At the limit where the lots run out, orders share them
+3. **Rationing.** Better limits fill first. At the limit where the lots run out, orders share them
    in proportion to quantity, rounded down. The odd lots go to the orders that lost the most by
    rounding, and to the earlier of two that lost the same.
-3. **Minimums.** An order is short if its share is above zero and below its minimum. The short order
+4. **Minimums.** An order is short if its share is above zero and below its minimum. The short order
    with the largest minimum is removed, or the latest of those that tie, and it starts again at
    step 1. The report gives the share that it was offered, and the price at that try.
 
 Each removal costs another pass over the orders. A million orders with 134 removals took 5 s, and
-30,000 orders at one limit, all of them removed, took 7 s.
+30,000 orders at one limit, all of them removed, took 7 s. Removing 30,000 that were out of reach
+took 2 s.
+
+**A small order can break up all-or-nothing orders.** An all-or-nothing buyer and seller of 10 lots
+trade with each other. Add a bid for 1 lot at the same limit, and both are removed, so nothing
+trades.
+
+**Give a reference price in the first week,** as `--last-price` or `last_price`. Without one, a
+single wild limit moves the middle: a lone buyer at 1000.00 pays a seller at 5.00 a price of 502.50.
 
 ## What's proved, and what's tested
 These are proved of `auction.clear`, for any orders. src/auction/rules.stet has the exact terms, with
-the best price in pricing.stet, and an order's share in rationing.stet and sharing.stet.
+an order's reach in reach.stet, the best price in pricing.stet, and an order's share in
+rationing.stet and sharing.stet.
 - The lots bought equal the lots sold.
 - Nobody trades at a price worse than their limit, below their minimum or above their quantity.
 - Among the orders that remain, better prices fill completely before worse ones get anything.
 - Among the orders that remain, no price trades more. None that trades as much leaves less demand,
   and none that ties on both is closer to last week's price. With no price from last week, it's the
   middle of those that tie, rounded down.
-- Each order that remains gets exactly the share that step 2 gives it, down to the odd lots. At one
+- Each order that remains gets exactly the share that step 3 gives it, down to the odd lots. At one
   limit, an order never gets less than a smaller one, or than a later one of the same size.
-- Each removal comes from a real try, at the orders that the earlier removals left. Its price is the
-  one that step 1 gives for them, and what it was offered is its share by step 2, which is above
+- No order that remains is out of reach.
+- Adding an order whose minimum is above the lots within its reach, anywhere in the list, changes
+  neither the price nor the lots that anybody trades, so long as the orders aren't then refused. It
+  can change which of the orders that don't trade are listed as removed, and their figures.
+- If any of the orders that the earlier removals left is out of reach, the next removal is the one
+  that step 1 calls for, with its own limit and the lots that were within its reach just then.
+- Every other removal comes from a real try, at the orders that were left. Its price is the
+  one that step 2 gives for them, and what it was offered is its share by step 3, which is above
   zero and below its minimum. No short order on either side had a larger minimum, or the same
   minimum and a later time.
 - An order is only removed if, at its own limit and among the orders that were left, its side wanted
@@ -113,5 +134,5 @@ Nothing about the command is proved. These are only tested:
 
 As a check on the claims themselves, `clear` is compared with a slow model, on drawn auctions of up
 to 250 orders, with quantities and limits up to the largest allowed. test/run.sh runs the built
-command on 100,000 orders, and adds up its report. test/library.sh adds the library to a new
-project, and calls it from there.
+command on 100,000 orders, and adds up its report. test/reach.sh runs it on 10,000 that are out of
+reach. test/library.sh adds the library to a new project, and calls it from there.
