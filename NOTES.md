@@ -1,7 +1,9 @@
 # Notes
 
 ## Open questions about the spec
-None.
+- Does the order of a member's deliveries count as part of "their deliveries with this member"? It's
+  taken to, since a statement has to list them as they were paired. That order can hint at which of
+  two partners had more left, or submitted first. Sorting them by name would hide that.
 
 ## Rules that must always hold
 1. The lots bought equal the lots sold.
@@ -18,7 +20,7 @@ None.
 8. Orders at one limit share by size, and then by time.
 9. Each row of the file reaches the library as written and in its place, and the report shows every
    fill and removal that the library returns.
-10. A refusal names an id or a side that's at fault.
+10. A refusal names an id, a side, or a member and two of its orders, that's at fault.
 11. No order that remains is out of reach, and no price is tried while one is. The lots *within
     reach* of an order are the whole quantities of the other side's remaining orders that would
     trade at its limit, whatever their own minimums. It's *out of reach* if those are above zero and
@@ -26,7 +28,17 @@ None.
 12. Orders that are out of reach are removed one at a time, looking again after each: the largest
     minimum on either side first, or the latest of those that tie.
 13. Adding an order whose minimum is above the lots within its reach changes neither the price nor
-    the lots that anybody trades.
+    the lots that anybody trades, unless it gets the auction refused.
+14. An auction is refused if a member has a bid at or above one of its own asks, whatever their
+    minimums. Members change nothing else in the clearing or the report.
+15. No member ever trades with itself, or both buys and sells in one auction.
+16. Each member's deliveries add up to exactly the lots that its orders traded, and buyers pay
+    exactly what sellers receive. An amount is lots times the price, exact to the cent.
+17. Each delivery pairs a seller and a buyer with the same lots left, at the largest such amount, or
+    else the two with the most left. Ties go to the member with the earliest order that traded.
+18. A statement shows nothing about other members except the price, the total traded, and their
+    deliveries with this member. Two auctions that agree on those, and on this member's orders,
+    fills and removals, give it the same statement.
 
 ## Other rules that a user would notice
 - Leftover demand is unfilled buy lots alone. So a shortage can push the price up from last week's,
@@ -36,17 +48,27 @@ None.
   sale, and all-or-nothing buyers of 10 and of 6 have the same limit, 6 trade.
 - A price from last week isn't required. With none, the middle of the tied prices is taken.
 - There's no limit on the number of orders. The time grows as orders times removals.
-- An order that's out of reach is still checked like any other, so its id, or its lots in its side's
-  total, can get the auction refused.
+- An order that's out of reach is still checked like any other, so its id, its lots in its side's
+  total, or a limit that crosses one of its own member's, can get the auction refused.
+- A member that crosses itself is only named if nothing else is wrong with the orders. The refusal
+  names the earliest such bid, and its member's lowest ask, or the earliest of those that tie.
 - A removed order never comes back, even if later removals would have made room for it.
 - The price needn't be anybody's limit. It can be one cent above the best bid that gets nothing.
 - One run is one auction of one material. Nothing is saved, so last week's price has to be given.
-- Ids are compared exactly, so `Ann` and `ann` are two orders. A member may be on both sides, under
-  different ids.
-- The report shows a control character in an id as U+FFFD, and leaves out direction marks.
+- Ids are compared exactly, so `Ann` and `ann` are two orders. So are members' names, in the file and
+  after `--statement`.
+- An order with no member belongs to the member that's named like its id, along with any orders that
+  name that member.
+- The report and the statements show a control character in an id or a name as U+FFFD, and leave out
+  direction marks. `--deliveries` changes nothing in a name, even one that a spreadsheet would run
+  as a formula.
 - The command refuses an id that would show as nothing, and two that would show alike because they
   differ only in invisible characters, in which space or control character they use, or in how an
   accent is encoded. It doesn't catch similar letters, such as a Latin and a Cyrillic A.
+- It checks members' names in the same way, row by row and only against each other. So a name may
+  look like the id of another member's order.
+- If the orders are refused, `--statement` exits with 1, whether or not the member is among them.
+- At a price of 0.00, a member with deliveries still "Pays 0.00." or "Receives 0.00."
 - One bad row refuses the whole file, since leaving an order out could change everybody's price.
 - A cell can't run onto the next line, even in quotes, so that stray quotes can't swallow orders.
 - An unknown column is refused, so that a misspelled `minimum` isn't ignored.
@@ -55,4 +77,5 @@ None.
 - A side is `buy` or `sell` in lower case, and `Buy` is refused.
 - The report lists each side with the best limit first, and equal limits by time. It shows a minimum
   of 1 as `-`, since that's the same as none.
-- An id that's wider than 80 columns is shown in full, but its row isn't lined up with the others.
+- An id or a name that's wider than 80 columns is shown in full, but its row isn't lined up with the
+  others.
