@@ -10,7 +10,7 @@ import ./order_file
 import ./report
 
 // Clears a sealed auction at one price. FILE, or else standard input, is CSV with the columns id,
-// side, quantity, limit and minimum, and the earliest order first.
+// member, side, quantity, limit and minimum, and the earliest order first.
 data Options {
   file: cli.File?,
   last_price: Price?,  // last week's price, which breaks the final tie

@@ -3,20 +3,20 @@ import csv
 import unicode
 import auction/orders { Id, Order, Price, Quantity, Side }
 
-data Row { id: Id, side: Side, quantity: Quantity, limit: Price, minimum: Quantity? }
+data Row { id: Id, member: Id?, side: Side, quantity: Quantity, limit: Price, minimum: Quantity? }
 
 Row is csv.Csv
 
-data Spelling { id: Id, line: Int }
+data Spelling { name: Id, line: Int }
 
-const optional_column = "minimum"
+const optional_columns: [Str] = ["member", "minimum"]
 
 pub type Problem =
   | missing_column(Text)
   | unknown_column(Text)
   | open_quote(line: Int)
-  | invisible_id(line: Int)
-  | look_alike_id(line: Int, earlier_line: Int)
+  | invisible_name(column: Text, line: Int)
+  | look_alike_name(column: Text, line: Int, earlier_line: Int)
   | minimum_above_quantity(line: Int)
 
 Problem is Shown {
@@ -27,8 +27,10 @@ Problem is Shown {
         "unknown column \"{name}\" (the columns are {csv.column_names<Row>().join(", ")})"
       }
       :open_quote(line) => "a quote is still open at the end of the line, on line {line}"
-      :invisible_id(line) => "id: can't be blank, on line {line}"
-      :look_alike_id(line, earlier) => "id: looks the same as line {earlier}'s, on line {line}"
+      :invisible_name(column, line) => "{column}: can't be blank, on line {line}"
+      :look_alike_name(column, line, earlier) => {
+        "{column}: looks the same as line {earlier}'s, on line {line}"
+      }
       :minimum_above_quantity(line) => "minimum: can't be above the quantity, on line {line}"
     }
   }
@@ -40,20 +42,29 @@ pub fn parse(text: Str) -> List<Order> {
   reader.rename_columns(name => name.lower_ascii())
   check_header(reader.names)
 
-  options = csv.RecordOptions { allow_missing: [optional_column] }
-  var orders = List<Order>(), first_spellings = Map<Text, Spelling>()
+  options = csv.RecordOptions { allow_missing: optional_columns }
+  has_members = reader.names.has("member")
+  var orders = List<Order>(), ids = Map<Text, Spelling>(), members = Map<Text, Spelling>()
   while reader.next() {
     row = reader.decode<Row>(options)
-    check_id(row.id, reader.line, edit first_spellings)
+    check_name("id", row.id, reader.line, edit ids)
     minimum = row.minimum else 1
     if minimum > row.quantity { fail Problem.minimum_above_quantity(reader.line) }
-    orders.push(Order {
+    order = Order {
       id: row.id,
       side: row.side,
       quantity: row.quantity,
       limit: row.limit,
       minimum,
-    })
+      member: row.member,
+    }
+
+    // Without that column, the members are the ids, which have been checked.
+    if has_members {
+      check_name("member", order.owner(), reader.line, edit members)
+    }
+
+    orders.push(order)
   }
 
   orders
@@ -86,23 +97,23 @@ fn check_header(names: [Text]) {
   }
 
   for name in known {
-    if name != optional_column and not names.has(name) { fail Problem.missing_column(name) }
+    if not optional_columns.has(name) and not names.has(name) { fail Problem.missing_column(name) }
   }
 }
 
-// Whoever reads the report has to be able to tell the orders apart. An id that's repeated exactly
-// is left for the library to refuse.
-fn check_id(id: Id, line: Int, edit first_spellings: Map<Text, Spelling>) {
-  seen = appearance(id)
-  if seen.is_empty() { fail Problem.invisible_id(line) }
-  first = first_spellings.get_or_insert(seen, Spelling { id, line })
-  if first.id != id { fail Problem.look_alike_id(line, first.line) }
+// A reader has to be able to tell the orders apart, and the members too. An id that's repeated
+// exactly is left for the library to refuse.
+fn check_name(column: Str, name: Id, line: Int, edit first_spellings: Map<Text, Spelling>) {
+  seen = appearance(name)
+  if seen.is_empty() { fail Problem.invisible_name(column, line) }
+  first = first_spellings.get_or_insert(seen, Spelling { name, line })
+  if first.name != name { fail Problem.look_alike_name(column, line, first.line) }
 }
 
-// What a person sees of an id in the report.
-fn appearance(id: Id) -> Text {
+// What a person sees of a name when it's printed.
+fn appearance(name: Id) -> Text {
   var visible = ""
-  for c in unicode.format_table([[id]], []).chars {
+  for c in unicode.format_table([[name]], []).chars {
     if not unicode.is_default_ignorable(c) {
       visible.push_char(if c.is_space() { ' ' } else { c })
     }

@@ -1,9 +1,10 @@
 import random
 import auction/draws
-import auction/samples { buy, sell }
+import auction/samples { buy, of_member, sell }
 import ./spreadsheets
 
 const header = "id,side,quantity,limit,minimum\n"
+const member_header = "id,member,side,quantity,limit\n"
 
 fn complaint(text: Str) -> Text {
   _ = parse(text) catch e { return "{e}" }
@@ -28,6 +29,21 @@ test "every row is read as written and in its place" (seed: Int) {
   var rng = random.new(seed)
   drawn = draws.auction(edit rng, most_orders: 250)
   orders = spreadsheets.with_awkward_ids(edit rng, drawn.orders)
+  expect parse(spreadsheets.write(edit rng, orders)) == orders
+}
+
+test "an order's member is its id, if the cell is blank or the column is left out" {
+  orders = parse("{member_header}a, Ann ,buy,5,1\nb,{each("", " ", "\u{a0}", `""`)},sell,3,2\n")
+  expect orders == [of_member("Ann", buy("a", 5, 1)), sell("b", 3, 2)]
+  expect orders[0].owner() == "Ann" and orders[1].owner() == "b"
+  expect parse("{header}a,buy,5,1,\n")[0].owner() == "a"
+}
+
+test "every member is read as written" (seed: Int) {
+  var rng = random.new(seed)
+  drawn = draws.auction(edit rng, most_orders: 60)
+  awkward = spreadsheets.with_awkward_ids(edit rng, drawn.orders)
+  orders = draws.with_members(edit rng, awkward)
   expect parse(spreadsheets.write(edit rng, orders)) == orders
 }
 
@@ -59,6 +75,26 @@ test "two spellings of an id are refused exactly if they look the same" (
     expect complaint("{header}{usual},buy,5,1,\nz,buy,5,1,\n{other} \u{200e},sell,5,1,\n")
       == if a == b { "id: looks the same as line 2's, on line 4" } else { "accepted" }
   }
+}
+
+test "members that look the same are refused, even if one is taken from an id" {
+  glyph = each(Glyph.all)
+  (first, second) = each(
+    ("x,{glyph.usual}", "y,{glyph.other}"),
+    ("{glyph.usual},", "y,{glyph.other}"),
+    ("x,{glyph.usual}", "{glyph.other},"),
+  )
+  expect complaint("{member_header}{first},buy,5,1\n{second},buy,5,1\n")
+    == "member: looks the same as line 2's, on line 3"
+}
+
+test "a member may be repeated, or look like the id of another member's order" {
+  rows = "Ann,Bob,buy,5,1\nb,Bob,buy,5,1\nc,Ann\u{200b},buy,5,1\nd,bob,buy,5,1\n"
+  expect complaint(member_header + rows) == "accepted"
+}
+
+test "an invisible member is refused" {
+  expect complaint("{member_header}a,\u{200e},buy,5,1\n") == "member: can't be blank, on line 2"
 }
 
 test "a row of empty quoted cells is ignored" {
@@ -115,7 +151,7 @@ test "a bad header is refused" {
   expect complaint("id,side,quantity\n") == `the header has no column "limit"`
   expect complaint("id,side,quantity,limit,Limit\n") == "two columns have the same name, on line 1"
   expect complaint("id,side,quantity,limit,minimun\n")
-    == `unknown column "minimun" (the columns are id, side, quantity, limit, minimum)`
+    == `unknown column "minimun" (the columns are id, member, side, quantity, limit, minimum)`
 }
 
 table BadRow     | cells: Str       | message: Str {

@@ -15,6 +15,7 @@ pub fn two_places(price: Price) -> Text { "{price.units / 100}.{(price.units % 1
 pub fn write(edit rng: Rng, orders: [Order]) -> Text {
   var columns: List<Text> = ["id", "side", "quantity", "limit"]
   if orders.any(order => order.minimum > 1) or rng.chance(0.5) { columns.push("minimum") }
+  if orders.any(order => order.member is not none) or rng.chance(0.5) { columns.push("member") }
   rng.shuffle(edit columns)
 
   var rows = [columns.map(name => if rng.chance(0.3) { name.upper_ascii() } else { name })].list()
@@ -38,6 +39,7 @@ fn cell(edit rng: Rng, order: Order, column: Str) -> Text {
   is_brief = rng.chance(0.5)
   match column {
     "id" => order.id
+    "member" => order.member else ""
     "side" => if order.side == :buy { "buy" } else { "sell" }
     "quantity" => "{order.quantity}"
     "limit" => {

@@ -1,7 +1,7 @@
 // Draws whole auctions for tests. Generated lists are short and their numbers are small, so these
 // choose a shape first: how many orders, how large, how dear and how crowded.
 import random { Rng }
-import ./orders { Money, Order, Price, Side }
+import ./orders { Id, Money, Order, Price, Side }
 
 pub data Auction { orders: List<Order>, last_price: Price? }
 
@@ -46,6 +46,19 @@ pub fn thin_auction(edit rng: Rng, most_orders: Int) -> Auction {
   }
 
   drawn
+}
+
+// Gives most orders to a few members, some of them named like an order. A member's bids may cross
+// its asks.
+pub fn with_members(edit rng: Rng, orders: [Order]) -> List<Order> {
+  if orders.is_empty() { return [] }
+  names: List<Id> = List.filled_by(one_of(edit rng, [2, 5, 40]), at => {
+    if rng.chance(0.2) { one_of(edit rng, orders).id } else { "member {at * 37 % 101}" }
+  })
+
+  orders.map(order => {
+    Order { ..order, member: if rng.chance(0.2) { none } else { one_of(edit rng, names) } }
+  })
 }
 
 pub fn one_of<T: Copy>(edit rng: Rng, choices: [T]) -> T { choices[rng.below(choices.size)] }

@@ -10,8 +10,17 @@ pub type Side = buy | sell
 
 // A sealed order. Its limit is the most that a buyer will pay for one lot, or the least that a
 // seller will take. Its minimum is the smallest fill that it accepts, apart from none at all.
-pub data Order { id: Id, side: Side, quantity: Quantity, limit: Price, minimum: Quantity = 1 }
-  where minimum <= quantity, "the minimum is above the quantity"
+pub data Order {
+  id: Id,
+  side: Side,
+  quantity: Quantity,
+  limit: Price,
+  minimum: Quantity = 1,
+  member: Id? = none,
+} where minimum <= quantity, "the minimum is above the quantity"
+
+// The member whose order this is. If it names none, that's its id.
+pub fn Order.owner(self) -> read Id { @member else @id }
 
 // Orders on one side are served from the lowest rank up: the highest bid or the lowest ask first.
 internal fn Order.rank(self) -> Int {
