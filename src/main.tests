@@ -8,11 +8,14 @@ import server/scenarios { CommandResult, run_command, start_command, write_file 
 import ./spreadsheets { two_places }
 
 const week: [u8] = embed "../examples/week.csv"
+const members: [u8] = embed "../examples/members.csv"
 const header = "id,side,quantity,limit\n"
+const full_header = "id,member,side,quantity,limit,minimum\n"
 
 fn with_tool(scene: fn()) {
   scenarios.run(main, autostart: false, () => {
     write_file("week.csv", week)
+    write_file("members.csv", members)
     scene()
   })
 }
@@ -43,6 +46,39 @@ test "the report shows every fill and removal" with scenarios {
   with_tool(() => {
     expect run_command("week.csv --last-price 11.80") == CommandResult { stdout: expected }
     expect run_command("week.csv").stdout.starts_with("Traded 80 lots at 11.75.\n")
+  })
+}
+
+test "the report doesn't show members" with scenarios {
+  expected = """
+    Traded 80 lots at 11.80.
+
+    Buyer  Limit  Quantity  Minimum  Filled
+    A1     13.00        40        -      40
+    Eddy   12.00        30        -      24
+    F1     12.00        20       10      16
+    B2     10.49        25        -       0
+
+    Seller  Limit  Quantity  Minimum  Filled
+    B1      10.50        35        -      35
+    B3      11.00        15        -      15
+    D1      11.50        30       10      30
+    A3      13.01        45        -       0
+
+    Removed  Side  Limit  Quantity  Minimum  Offered  At price
+    A2       buy   12.00        60       50       22     11.80
+
+    """
+  with_tool(() => {
+    expect run_command("members.csv --last-price 11.80") == CommandResult { stdout: expected }
+  })
+}
+
+test "a member that could trade with itself ends with 1, and no report" with scenarios {
+  rows = "Mill,,sell,10,5.00,\nAnn,,buy,10,12.00,\nM2,Mill,buy,5000,5.00,5000\n"
+  with_tool(() => {
+    expect run_command("", input: full_header + rows)
+      == refusal(1, "Mill could trade with itself, since its bid M2 is at or above its ask Mill")
   })
 }
 

@@ -3,6 +3,7 @@ pub module
 
 part rules, proofs, idle, swaying
 
+import ./members { find_own_cross, has_own_cross, is_own_cross }
 import ./orders {
   Id, Lots, Order, Price, Side, are_distinct, at_limit, on_side, total_lots, willing_lots,
 }
@@ -30,7 +31,7 @@ pub data Fill { order: Order, lots: Lots }
 // For an order that was out of reach, they're its own limit, and the lots that were within reach.
 pub data Removal { order: Order, price: Price, offered: Lots }
 
-pub type Refusal = duplicate_id(Id) | too_many_lots(Side)
+pub type Refusal = duplicate_id(Id) | too_many_lots(Side) | own_cross(member: Id, bid: Id, ask: Id)
 
 Refusal is Shown {
   fn text(self) -> Text {
@@ -38,6 +39,9 @@ Refusal is Shown {
       :duplicate_id(id) => "more than one order has the id {id}"
       :too_many_lots(side) => {
         "the {side.name} orders add up to more than {Int.max_value().with_commas()} lots"
+      }
+      :own_cross(member, bid, ask) => {
+        "{member} could trade with itself, since its bid {bid} is at or above its ask {ask}"
       }
     }
   }
@@ -47,14 +51,14 @@ Refusal is Shown {
 pub fn clear(orders: [Order], last_price: Price?) -> Outcome fails Refusal {
   claim terminates
   claim never panics
-  claim fails
-    == (has_repeated_id(orders)
-      or has_too_many_lots(orders, :buy)
-      or has_too_many_lots(orders, :sell))
+  claim fails == (is_malformed(orders) or has_own_cross(orders))
 
-  // A refusal never blames an id or a side that isn't at fault.
+  // A refusal never blames an id, a side or a member that isn't at fault.
   claim if fails :duplicate_id(id) { is_repeated(id, orders) }
   claim if fails :too_many_lots(side) { has_too_many_lots(orders, side) }
+  claim if fails :own_cross(member, bid, ask) {
+    not is_malformed(orders) and crosses_itself(member, bid, ask, orders)
+  }
 
   claim if succeeds { result.keeps_rules(last_price) }
 
@@ -82,6 +86,12 @@ pub fn clear(orders: [Order], last_price: Price?) -> Outcome fails Refusal {
   if repeated_id(orders) is some(id) { fail :duplicate_id(id) }
   buys = Queue.of(:buy, orders) else fail :too_many_lots(:buy)
   sells = Queue.of(:sell, orders) else fail :too_many_lots(:sell)
+
+  // If no order names a member, then each is the only one that its member has.
+  if orders.any(order => order.member is not none) and find_own_cross(orders) is some((bid, ask)) {
+    fail :own_cross(orders[bid].owner(), orders[bid].id, orders[ask].id)
+  }
+
   outcome = settle(buys, sells, last_price, proof_only(orders))
   proof no_order_is_lost(outcome, orders, last_price)
   outcome

@@ -1,6 +1,6 @@
 import random
 import ./draws { Auction }
-import ./samples { buy, sell }
+import ./samples { buy, of_member, sell }
 
 // Sums up an outcome as in "5 at 4.00: a 5, b 0, s 5; removed c 2".
 fn summary(orders: [Order], last_price: Price? = none) -> Text {
@@ -113,6 +113,77 @@ test "a side with more lots than can be counted is refused" {
   expect clear([buy("a", most, 1), buy("b", 1, 1)], none) fails :too_many_lots(:buy)
   expect clear([sell("s", most, 1), sell("t", 1, 1)], none) fails :too_many_lots(:sell)
   expect summary([buy("a", most, 1), sell("s", most, 1)]) == "{most} at 1.00: a {most}, s {most}"
+}
+
+test "a member's bid at or above its own ask is refused, whatever their minimums" {
+  ask = of_member("Mill", sell("s", 10, 5))
+  bid = of_member("Mill", buy("b", 5000, each(5, 5.01), minimum: each(1, 5000)))
+  expect clear([ask, bid], none) fails :own_cross("Mill", "b", "s")
+  expect clear([bid, ask], none) fails :own_cross("Mill", "b", "s")
+}
+
+test "a member may be on both sides, if its bids are below its asks" {
+  orders = [of_member("Mill", sell("s", 10, 5)), of_member("Mill", buy("b", 5, 4.99))]
+  expect summary(orders + [buy("a", 3, 5)]) == "3 at 5.00: a 3, b 0, s 3"
+}
+
+test "an order with no member belongs to the member that's named like its id" {
+  expect clear([sell("Mill", 1, 5), of_member("Mill", buy("b", 1, 5))], none) fails :own_cross(
+    "Mill",
+    "b",
+    "Mill",
+  )
+  expect summary([of_member("Yard", sell("Mill", 1, 5)), of_member("Mill", buy("b", 1, 5))])
+    == "1 at 5.00: b 1, Mill 1"
+}
+
+test "the refusal names the earliest bid that crosses, and the earliest of the lowest asks" {
+  orders = [
+    buy("a", 1, 3),
+    sell("s", 1, 6),
+    buy("b", 1, 6),
+    sell("t", 1, 4),
+    sell("u", 1, 4),
+    buy("c", 1, 9),
+  ]
+  expect clear(orders.map(order => of_member("Mill", order)), none) fails :own_cross(
+    "Mill",
+    "b",
+    "t",
+  )
+}
+
+test "the other refusals come before a member's" {
+  crossed = [sell("Mill", 1, 5), of_member("Mill", buy("b", 1, 5))]
+  expect clear(crossed + [buy("b", 1, 1)], none) fails :duplicate_id("b")
+  expect clear(crossed + [sell("s", Int.max_value(), 1)], none) fails :too_many_lots(:sell)
+}
+
+test "an auction is refused exactly if a member crosses itself" (seed: Int) {
+  var rng = random.new(seed)
+  drawn = draws.auction(edit rng, most_orders: 12)
+  orders = draws.with_members(edit rng, drawn.orders)
+  is_crossed = orders.any(bid => orders.any(ask => {
+    (bid.side, ask.side) == (:buy, :sell)
+      and (bid.member else bid.id) == (ask.member else ask.id)
+      and bid.limit >= ask.limit
+  }))
+
+  if is_crossed {
+    expect clear(orders, none) fails :own_cross(_, _, _)
+  } else {
+    _ = clear(orders, none)
+  }
+}
+
+test "members change nothing else in the outcome" (seed: Int) {
+  var rng = random.new(seed)
+  Auction { orders, last_price } = draws.week(edit rng, most_orders: 60)
+  var outcome = clear(orders, last_price)
+  for edit fill in outcome.buys { fill.order.member = none }
+  for edit fill in outcome.sells { fill.order.member = none }
+  for edit removal in outcome.removals { removal.order.member = none }
+  expect outcome == clear(orders.map(order => Order { ..order, member: none }), last_price)
 }
 
 fn trades(outcome: Outcome) -> List<Fill> {

@@ -61,6 +61,19 @@ pub fn with_members(edit rng: Rng, orders: [Order]) -> List<Order> {
   })
 }
 
+// Draws an auction with members that `clear` has to accept. An order that would cross one of its
+// member's earlier ones gets a member of its own.
+pub fn week(edit rng: Rng, most_orders: Int) -> Auction {
+  drawn = auction(edit rng, most_orders)
+  var orders = List<Order>()
+  for order in with_members(edit rng, drawn.orders) {
+    is_crossed = orders.any(other => other.owner() == order.owner() and other.crosses(order))
+    orders.push(if is_crossed { Order { ..order, member: "only {order.id}" } } else { order })
+  }
+
+  Auction { ..drawn, orders }
+}
+
 pub fn one_of<T: Copy>(edit rng: Rng, choices: [T]) -> T { choices[rng.below(choices.size)] }
 
 // Draws from low to high, and leans toward the two ends.

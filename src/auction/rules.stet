@@ -178,6 +178,18 @@ spec fn has_too_many_lots(orders: [Order], side: Side) -> Bool {
   total_lots(on_side(orders, side)) > Int.max_value()
 }
 
+spec fn is_malformed(orders: [Order]) -> Bool {
+  has_repeated_id(orders) or has_too_many_lots(orders, :buy) or has_too_many_lots(orders, :sell)
+}
+
+spec fn crosses_itself(member: Id, bid_id: Id, ask_id: Id, orders: [Order]) -> Bool {
+  any bid in orders {
+    any ask in orders {
+      is_own_cross(bid, ask) and bid.owner() == member and bid.id == bid_id and ask.id == ask_id
+    }
+  }
+}
+
 spec fn Outcome.trades(self, fill: Fill) -> Bool {
   fill.lots > 0 and (@buys.has(fill) or @sells.has(fill))
 }
