@@ -1,11 +1,13 @@
-// auction [FILE] [--last-price PRICE]
+// auction [FILE] [--last-price PRICE] [--deliveries]
 //
-// Reads a week's orders, clears the auction and prints the report.
+// Reads a week's orders, clears the auction and prints the report or the deliveries.
 import auction
 import cli
 import io
 import system
-import auction/orders { Price }
+import auction/orders { Order, Price }
+import auction/settlement { Settlement }
+import ./accounts
 import ./order_file
 import ./report
 
@@ -13,7 +15,8 @@ import ./report
 // member, side, quantity, limit and minimum, and the earliest order first.
 data Options {
   file: cli.File?,
-  last_price: Price?,  // last week's price, which breaks the final tie
+  last_price: Price?,        // last week's price, which breaks the final tie
+  deliveries: Bool = false,  // print who delivers what to whom, as CSV, in place of the report
 }
 
 Options is cli.Cli { file as "FILE", last_price as "--last-price PRICE" }
@@ -24,9 +27,18 @@ NotUtf8 is Shown {
   fn text(self) -> Text { "the orders aren't UTF-8 text" }
 }
 
-fn report_for(input: [u8], last_price: Price?) -> Text {
+fn orders_in(input: [u8]) -> List<Order> {
   text = input.utf8() else fail NotUtf8 {}
-  report.render(auction.clear(order_file.parse(text), last_price))
+  order_file.parse(text)
+}
+
+fn report_for(input: [u8], last_price: Price?) -> Text {
+  report.render(auction.clear(orders_in(input), last_price))
+}
+
+fn output_for(input: [u8], options: Options) -> Text {
+  if not options.deliveries { return report_for(input, options.last_price) }
+  accounts.render(Settlement.of(orders_in(input), options.last_price).deliveries)
 }
 
 // Prints the message on standard error, with any control characters escaped, and returns the code.
@@ -40,7 +52,7 @@ fn main() -> u8 {
     return report_error(2, "{e}")
   }
 
-  output = report_for(input, options.last_price) catch e { return report_error(1, "{e}") }
+  output = output_for(input, options) catch e { return report_error(1, "{e}") }
   io.with_stdout(print => print(output)) catch e {
     return report_error(3, "the report is incomplete: {e}")
   }

@@ -74,10 +74,67 @@ test "the report doesn't show members" with scenarios {
   })
 }
 
-test "a member that could trade with itself ends with 1, and no report" with scenarios {
+test "the deliveries are CSV, in place of the report" with scenarios {
+  expected = """
+    seller,buyer,lots,price,amount
+    Brook Mill,Ashby,40,11.80,472.00
+    Dunn,Eddy,24,11.80,283.20
+    Brook Mill,"Firth, Ltd",10,11.80,118.00
+    Dunn,"Firth, Ltd",6,11.80,70.80
+
+    """
+  with_tool(() => {
+    expect run_command("members.csv --last-price 11.80 --deliveries")
+      == CommandResult { stdout: expected }
+  })
+}
+
+test "equal amounts are delivered first, and ties go to the earliest order that traded"
+    with scenarios {
+  rows = [
+    "Y0,Yard,sell,5,9.00,", "M1,Mill,sell,50,4.00,", "Y1,Yard,sell,50,3.00,", "Kiln,,sell,7,4.00,",
+    "Pit,,sell,12,4.00,", "Ann,,buy,20,6.00,", "B1,Bob,buy,35,7.00,35", "C1,Cy,buy,7,6.00,",
+    "D1,Dee,buy,12,6.00,", "E1,Eve,buy,30,6.00,30", "A2,Ann,buy,15,8.00,",
+  ]
+  expected = """
+    seller,buyer,lots,price,amount
+    Pit,Dee,12,5.25,63.00
+    Kiln,Cy,7,5.25,36.75
+    Mill,Ann,35,5.25,183.75
+    Yard,Bob,35,5.25,183.75
+    Mill,Eve,15,5.25,78.75
+    Yard,Eve,15,5.25,78.75
+
+    """
+  with_tool(() => {
+    expect run_command("--deliveries --last-price 5.25", input: "{full_header}{rows.join("\n")}\n")
+      == CommandResult { stdout: expected }
+  })
+}
+
+test "a delivery's amount is exact, however large" with scenarios {
+  rows = "Ann,buy,9223372036854775807,1000.01\nMill,sell,9223372036854775807,1000.01\n"
+  expected = """
+    seller,buyer,lots,price,amount
+    Mill,Ann,9223372036854775807,1000.01,9223464270575144354758.07
+
+    """
+  with_tool(() => {
+    expect run_command("--deliveries", input: header + rows) == CommandResult { stdout: expected }
+  })
+}
+
+test "if nothing traded, the deliveries are only a header" with scenarios {
+  with_tool(() => {
+    expect run_command("--deliveries", input: "{header}a,buy,1,1\n")
+      == CommandResult { stdout: "seller,buyer,lots,price,amount\n" }
+  })
+}
+
+test "a member that could trade with itself ends with 1, and no output" with scenarios {
   rows = "Mill,,sell,10,5.00,\nAnn,,buy,10,12.00,\nM2,Mill,buy,5000,5.00,5000\n"
   with_tool(() => {
-    expect run_command("", input: full_header + rows)
+    expect run_command(each("", "--deliveries"), input: full_header + rows)
       == refusal(1, "Mill could trade with itself, since its bid M2 is at or above its ask Mill")
   })
 }
