@@ -1,12 +1,13 @@
-// auction [FILE] [--last-price PRICE] [--deliveries]
+// auction [FILE] [--last-price PRICE] [--deliveries | --statement MEMBER]
 //
-// Reads a week's orders, clears the auction and prints the report or the deliveries.
+// Reads a week's orders, clears the auction and prints the report, the deliveries or a statement.
 import auction
 import cli
 import io
 import system
 import auction/orders { Order, Price }
 import auction/settlement { Settlement }
+import auction/statements { Statement }
 import ./accounts
 import ./order_file
 import ./report
@@ -17,14 +18,23 @@ data Options {
   file: cli.File?,
   last_price: Price?,        // last week's price, which breaks the final tie
   deliveries: Bool = false,  // print who delivers what to whom, as CSV, in place of the report
-}
+  statement: Text?,          // print a page to send to this member, in place of the report
+} where not deliveries or statement is none, "--deliveries and --statement can't be used together"
 
-Options is cli.Cli { file as "FILE", last_price as "--last-price PRICE" }
+Options is cli.Cli {
+  file as "FILE", last_price as "--last-price PRICE", statement as "--statement MEMBER"
+}
 
 data NotUtf8 {}
 
 NotUtf8 is Shown {
   fn text(self) -> Text { "the orders aren't UTF-8 text" }
+}
+
+data UnknownMember { name: Text }
+
+UnknownMember is Shown {
+  fn text(self) -> Text { "--statement: the member {@name} has no order" }
 }
 
 fn orders_in(input: [u8]) -> List<Order> {
@@ -37,8 +47,15 @@ fn report_for(input: [u8], last_price: Price?) -> Text {
 }
 
 fn output_for(input: [u8], options: Options) -> Text {
-  if not options.deliveries { return report_for(input, options.last_price) }
-  accounts.render(Settlement.of(orders_in(input), options.last_price).deliveries)
+  if options.statement is some(member) {
+    settled = Settlement.of(orders_in(input), options.last_price)
+    statement = Statement.of(settled, member) else fail UnknownMember { name: member }
+    report.render_statement(statement)
+  } else if options.deliveries {
+    accounts.render(Settlement.of(orders_in(input), options.last_price).deliveries)
+  } else {
+    report_for(input, options.last_price)
+  }
 }
 
 // Prints the message on standard error, with any control characters escaped, and returns the code.
@@ -52,7 +69,10 @@ fn main() -> u8 {
     return report_error(2, "{e}")
   }
 
-  output = output_for(input, options) catch e { return report_error(1, "{e}") }
+  output = output_for(input, options) catch e {
+    return report_error(if e is UnknownMember(_) { 2 } else { 1 }, "{e}")
+  }
+
   io.with_stdout(print => print(output)) catch e {
     return report_error(3, "the report is incomplete: {e}")
   }

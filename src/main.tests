@@ -2,8 +2,10 @@
 import auction { Outcome, Removal }
 import random
 import tasks
+import auction/amounts { Amount }
 import auction/draws { Auction }
 import auction/orders { Order }
+import auction/settlement { Delivery }
 import server/scenarios { CommandResult, run_command, start_command, write_file }
 import ./spreadsheets { two_places }
 
@@ -131,10 +133,83 @@ test "if nothing traded, the deliveries are only a header" with scenarios {
   })
 }
 
+test "a buyer's statement has its own orders, and who delivers to it" with scenarios {
+  expected = """
+    Statement for Ashby
+    Traded 80 lots at 11.80.
+
+    Order  Side  Limit  Quantity  Minimum   Filled
+    A1     buy   13.00        40        -       40
+    A2     buy   12.00        60       50  removed
+    A3     sell  13.01        45        -        0
+
+    From        Lots  Amount
+    Brook Mill    40  472.00
+
+    Pays 472.00.
+
+    """
+  with_tool(() => {
+    expect run_command("members.csv --last-price 11.80 --statement Ashby")
+      == CommandResult { stdout: expected }
+  })
+}
+
+test "a seller's statement has its own orders, and whom it delivers to" with scenarios {
+  expected = """
+    Statement for Brook Mill
+    Traded 80 lots at 11.80.
+
+    Order  Side  Limit  Quantity  Minimum  Filled
+    B1     sell  10.50        35        -      35
+    B2     buy   10.49        25        -       0
+    B3     sell  11.00        15        -      15
+
+    To          Lots  Amount
+    Ashby         40  472.00
+    Firth, Ltd    10  118.00
+
+    Receives 590.00.
+
+    """
+  with_tool(() => {
+    expect run_command("members.csv --last-price 11.80 --statement 'Brook Mill'")
+      == CommandResult { stdout: expected }
+  })
+}
+
+test "a member with no deliveries has nothing to settle" with scenarios {
+  input = "id,side,quantity,limit,minimum\nMill,sell,10,5.00,10\nBig,buy,20,9.00,15\n"
+  expected = """
+    Statement for Big
+    Nothing traded.
+
+    Order  Side  Limit  Quantity  Minimum   Filled
+    Big    buy    9.00        20       15  removed
+
+    Nothing to settle.
+
+    """
+  with_tool(() => {
+    expect run_command("--statement Big", input) == CommandResult { stdout: expected }
+  })
+}
+
+test "an unknown member, or both options, ends with 2 and no output" with scenarios {
+  with_tool(() => {
+    name = each("Nobody", "ashby", "A1")
+    expect run_command("members.csv --statement {name}")
+      == refusal(2, "--statement: the member {name} has no order")
+    expect run_command("members.csv --statement Ashby --deliveries")
+      == refusal(2, "--deliveries and --statement can't be used together (see --help)")
+  })
+}
+
 test "a member that could trade with itself ends with 1, and no output" with scenarios {
   rows = "Mill,,sell,10,5.00,\nAnn,,buy,10,12.00,\nM2,Mill,buy,5000,5.00,5000\n"
+  option = each("", "--deliveries", "--statement Ann", "--statement Nobody")
   with_tool(() => {
-    expect run_command(each("", "--deliveries"), input: full_header + rows)
+    expect run_command(option, input: full_header + rows)
       == refusal(1, "Mill could trade with itself, since its bid M2 is at or above its ask Mill")
   })
 }
@@ -214,6 +289,53 @@ test "the report is right in auctions of every kind" with scenarios {
     expect outcomes.any(outcome => Set.of(outcome.removals.map(each => each.order.side)).size > 1)
     expect outcomes.any(outcome => Set.of(outcome.removals.map(each => each.price)).size > 1)
   })
+}
+
+// What a statement's lines should be, given only what its member may know.
+fn expected_statement(
+  member: Str,
+  orders: [Order],
+  outcome: Outcome,
+  own: [Delivery],
+) -> List<Text> {
+  var lines: List<Text> = ["Statement for {member}", expected_lines(outcome)[0], ""]
+  lines.push("Order|Side|Limit|Quantity|Minimum|Filled")
+  var total = 0
+  for order in orders {
+    fill = (outcome.buys + outcome.sells).first_where(each => each.order == order)?.lots
+    filled = if fill is some(lots) { "{lots}" } else { "removed" }
+    lines.push("{order.id}|{order.side.name}|{expected_terms(order)}|{filled}")
+    total += fill else 0
+  }
+
+  first = own.first() else return lines + ["", "Nothing to settle."]
+  is_buyer = first.buyer == member
+  lines.append(["", "{if is_buyer { "From" } else { "To" }}|Lots|Amount"])
+  for Delivery { seller, buyer, lots, price } in own {
+    lines.push("{if is_buyer { seller } else { buyer }}|{lots}|{Amount.of(lots, price)}")
+  }
+
+  lines + ["", "{if is_buyer { "Pays" } else { "Receives" }} {Amount.of(total, first.price)}."]
+}
+
+test "a statement has its member's orders and deliveries, and nothing else" (seed: Int) {
+  var rng = random.new(seed)
+  Auction { orders, last_price } = draws.week(edit rng, most_orders: 25)
+  input = spreadsheets.write(edit rng, orders)
+  settled = Settlement.of(orders, last_price)
+  for member, own_orders in orders.group_by(order => "{order.member else order.id}") {
+    own = settled.deliveries.filter(each => each.seller == member or each.buyer == member)
+    printed = output_for(input, Options { file: none, last_price, statement: member })
+    expect unaligned(printed) == expected_statement(member, own_orders, settled.outcome, own)
+  }
+}
+
+test "a name can't add a line to a statement, or pad its other rows" {
+  long = "x".repeat(10_000)
+  input = "{header}\"a\rb\u{200e}\",buy,3,2\n\"c\rd\",sell,2,2\n{long},sell,1,2\n"
+  printed = output_for(input, Options { file: none, last_price: none, statement: "a\rb\u{200e}" })
+  expect printed.starts_with("Statement for a\u{fffd}b\n")
+  expect printed.contains("\nc\u{fffd}d      2    4.00\n{long}  1  2.00\n")
 }
 
 test "one long id doesn't pad every other row" {

@@ -1,21 +1,40 @@
-// Writes an outcome for people to read.
-import auction { Fill, Outcome, Removal }
+// Writes an outcome, or a member's statement, for people to read.
+import auction { Fill, Outcome, Removal, Trade }
 import unicode
 import auction/orders { Order }
+import auction/settlement { Delivery, Line }
+import auction/statements { Statement }
 
 // The widest id that the other rows are padded to, in terminal columns.
 const widest_aligned_id = 80
 
 pub fn render(outcome: Outcome) -> Text {
-  var sections: List<Text> = [headline(outcome)]
+  var sections: List<Text> = [headline(outcome.trade)]
   if not outcome.buys.is_empty() { sections.push(fill_table("Buyer", outcome.buys)) }
   if not outcome.sells.is_empty() { sections.push(fill_table("Seller", outcome.sells)) }
   if not outcome.removals.is_empty() { sections.push(removal_table(outcome.removals)) }
   sections.join("\n")
 }
 
-fn headline(outcome: Outcome) -> Text {
-  trade = outcome.trade else return "Nothing traded.\n"
+// This is only given the statement, so nothing else about the week can reach the page.
+pub fn render_statement(statement: Statement) -> Text {
+  // A table of one cell shows the name as any other table would.
+  title = unicode.format_table([["Statement for {statement.member}"]], [])
+  settling = match statement.balance {
+    :pays(amount) => {
+      "{delivery_table("From", statement.deliveries, each => each.seller)}\nPays {amount}.\n"
+    }
+    :receives(amount) => {
+      "{delivery_table("To", statement.deliveries, each => each.buyer)}\nReceives {amount}.\n"
+    }
+    :nothing_to_settle => "Nothing to settle.\n"
+  }
+
+  "{title}{headline(statement.trade)}\n{order_table(statement.lines)}\n{settling}"
+}
+
+fn headline(traded: Trade?) -> Text {
+  trade = traded else return "Nothing traded.\n"
   "Traded {trade.volume.with_noun("lot", "lots")} at {trade.price}.\n"
 }
 
@@ -34,6 +53,25 @@ fn removal_table(removals: [Removal]) -> Text {
   }
 
   aligned(rows, [:left, :left, :right, :right, :right, :right, :right])
+}
+
+fn order_table(lines: [Line]) -> Text {
+  var rows: List<List<Text>> = [["Order", "Side", "Limit", "Quantity", "Minimum", "Filled"]]
+  for Line { order, filled } in lines {
+    outcome = if filled is some(lots) { "{lots}" } else { "removed" }
+    rows.push([order.id, order.side.name] + terms(order) + [outcome])
+  }
+
+  aligned(rows, [:left, :left, :right, :right, :right, :right])
+}
+
+fn delivery_table(title: Str, deliveries: [Delivery], partner: fn(Delivery) -> Text) -> Text {
+  var rows: List<List<Text>> = [[title, "Lots", "Amount"]]
+  for delivery in deliveries {
+    rows.push([partner(delivery), "{delivery.lots}", "{delivery.amount()}"])
+  }
+
+  aligned(rows, [:left, :right, :right])
 }
 
 fn terms(order: Order) -> List<Text> {
