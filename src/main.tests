@@ -323,7 +323,7 @@ test "a statement has its member's orders and deliveries, and nothing else" (see
   Auction { orders, last_price } = draws.week(edit rng, most_orders: 25)
   input = spreadsheets.write(edit rng, orders)
   settled = Settlement.of(orders, last_price)
-  for member, own_orders in orders.group_by(order => "{order.member else order.id}") {
+  for member, own_orders in orders.group_by(order => "{order.member?.value else order.id}") {
     own = settled.deliveries.filter(each => each.seller == member or each.buyer == member)
     printed = output_for(input, Options { file: none, last_price, statement: member })
     expect unaligned(printed) == expected_statement(member, own_orders, settled.outcome, own)

@@ -56,7 +56,7 @@ pub fn parse(text: Str) -> List<Order> {
       quantity: row.quantity,
       limit: row.limit,
       minimum,
-      member: row.member,
+      member: row.member.map(name => Box.of(name)),
     }
 
     // Without that column, the members are the ids, which have been checked.

@@ -39,7 +39,7 @@ fn cell(edit rng: Rng, order: Order, column: Str) -> Text {
   is_brief = rng.chance(0.5)
   match column {
     "id" => order.id
-    "member" => order.member else ""
+    "member" => order.member?.value else ""
     "side" => if order.side == :buy { "buy" } else { "sell" }
     "quantity" => "{order.quantity}"
     "limit" => {

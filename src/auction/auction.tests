@@ -165,7 +165,7 @@ test "an auction is refused exactly if a member crosses itself" (seed: Int) {
   orders = draws.with_members(edit rng, drawn.orders)
   is_crossed = orders.any(bid => orders.any(ask => {
     (bid.side, ask.side) == (:buy, :sell)
-      and (bid.member else bid.id) == (ask.member else ask.id)
+      and (bid.member?.value else bid.id) == (ask.member?.value else ask.id)
       and bid.limit >= ask.limit
   }))
 

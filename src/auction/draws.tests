@@ -57,7 +57,7 @@ pub fn with_members(edit rng: Rng, orders: [Order]) -> List<Order> {
   })
 
   orders.map(order => {
-    Order { ..order, member: if rng.chance(0.2) { none } else { one_of(edit rng, names) } }
+    if rng.chance(0.2) { order } else { order.for_member(one_of(edit rng, names)) }
   })
 }
 
@@ -68,7 +68,7 @@ pub fn week(edit rng: Rng, most_orders: Int) -> Auction {
   var orders = List<Order>()
   for order in with_members(edit rng, drawn.orders) {
     is_crossed = orders.any(other => other.owner() == order.owner() and other.crosses(order))
-    orders.push(if is_crossed { Order { ..order, member: "only {order.id}" } } else { order })
+    orders.push(if is_crossed { order.for_member("only {order.id}") } else { order })
   }
 
   Auction { ..drawn, orders }

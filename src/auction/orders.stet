@@ -16,11 +16,17 @@ pub data Order {
   quantity: Quantity,
   limit: Price,
   minimum: Quantity = 1,
-  member: Id? = none,
+  member: Box<Id>? = none,  // It's boxed because each try reads every order, so their size counts.
 } where minimum <= quantity, "the minimum is above the quantity"
 
 // The member whose order this is. If it names none, that's its id.
-pub fn Order.owner(self) -> read Id { @member else @id }
+pub fn Order.owner(self) -> read Id {
+  if @member is some(name) { name.value } else { @id }
+}
+
+pub fn Order.for_member(take self, take member: Id) -> Order {
+  Order { ..self, member: Box.of(member) }
+}
 
 // Orders on one side are served from the lowest rank up: the highest bid or the lowest ask first.
 internal fn Order.rank(self) -> Int {

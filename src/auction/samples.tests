@@ -14,4 +14,4 @@ pub fn queue(side: Side, orders: [Order]) -> Queue {
   Queue.of(side, orders) else panic("a sample's lots fit in an Int")
 }
 
-pub fn of_member(member: Id, order: Order) -> Order { Order { ..order, member } }
+pub fn of_member(member: Id, order: Order) -> Order { order.for_member(member) }

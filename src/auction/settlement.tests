@@ -41,7 +41,7 @@ fn model_deliveries(orders: [Order], outcome: Outcome) -> List<Delivery> {
   fills = outcome.buys + outcome.sells
   for order in orders {
     fill = fills.first_where(each => each.order == order and each.lots > 0) else continue
-    member = order.member else order.id
+    member = order.member?.value else order.id
     if parties.find_where(party => party.member == member) is some(at) {
       parties[at].left += fill.lots
     } else {

@@ -46,7 +46,7 @@ test "each member settles just what its orders traded, and the money adds up" (s
   var rng = random.new(seed), paid: i128 = 0, received: i128 = 0
   Auction { orders, last_price } = draws.week(edit rng, most_orders: 60)
   settled = Settlement.of(orders, last_price)
-  for member in Set.of(orders.map(order => order.member else order.id)) {
+  for member in Set.of(orders.map(order => order.member?.value else order.id)) {
     own = Statement.of(settled, member) else panic("the member has an order")
     fills = settled.outcome.buys + settled.outcome.sells
     lots = fills.filter(fill => fill.order.owner() == member).sum(fill => fill.lots)
