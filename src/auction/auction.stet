@@ -62,6 +62,11 @@ pub fn clear(orders: [Order], last_price: Price?) -> Outcome fails Refusal {
 
   claim if succeeds { result.keeps_rules(last_price) }
 
+  // No member trades with itself, or both buys and sells.
+  claim if succeeds { result.keeps_members_apart() } by {
+    no_cross_keeps_apart(result, orders, last_price)
+  }
+
   // No order is lost, changed or listed twice.
   claim if succeeds { is_permutation(result.all_orders(), orders) }
 

@@ -362,3 +362,13 @@ proof fn no_order_is_lost(outcome: Outcome, submitted: [Order], last_price: Pric
 
   removals_are_the_rest(outcome.removals, submitted, last_price)
 }
+
+// A bid and an ask that both trade both accept the price, so they cross.
+proof fn no_cross_keeps_apart(outcome: Outcome, submitted: [Order], last_price: Price?) {
+  require outcome.keeps_rules(last_price), is_permutation(outcome.all_orders(), submitted)
+  require not has_own_cross(submitted)
+  claim outcome.keeps_members_apart()
+
+  prove every fill in outcome.buys { submitted.has(fill.order) }
+  prove every fill in outcome.sells { submitted.has(fill.order) }
+}

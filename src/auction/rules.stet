@@ -42,6 +42,14 @@ spec fn keeps_size_and_time(fills: [Fill]) -> Bool {
   }
 }
 
+spec fn Outcome.keeps_members_apart(self) -> Bool {
+  every bought in @buys {
+    every sold in @sells {
+      if bought.lots > 0 and sold.lots > 0 { bought.order.owner() != sold.order.owner() }
+    }
+  }
+}
+
 // An order is only removed when it's offered less than its minimum, at a price that it accepts.
 spec fn Removal.is_justified(self) -> Bool {
   0 < @offered < @order.minimum and @order.accepts(@price)
