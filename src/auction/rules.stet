@@ -1,17 +1,17 @@
 // The rules that `clear` is proved to keep. None of this is built into a program.
 part of auction
 
-spec fn orders_in(fills: [Fill]) -> [Order] { fills.map(fill => fill.order) }
+internal spec fn orders_in(fills: [Fill]) -> [Order] { fills.map(fill => fill.order) }
 
 // The lots bought equal the lots sold.
-spec fn Outcome.is_balanced(self) -> Bool {
+internal spec fn Outcome.is_balanced(self) -> Bool {
   volume = if @trade is some(trade) { trade.volume } else { 0 }
   @buys.sum(fill => fill.lots) == volume and @sells.sum(fill => fill.lots) == volume
 }
 
 // Each fill is on the right side. If it has any lots, they're at a price and in a quantity that its
 // order allows.
-spec fn keeps_terms(fills: [Fill], side: Side, trade: Trade?) -> Bool {
+internal spec fn keeps_terms(fills: [Fill], side: Side, trade: Trade?) -> Bool {
   every fill in fills {
     fill.order.side == side
       and if fill.lots > 0 {
@@ -42,7 +42,7 @@ spec fn keeps_size_and_time(fills: [Fill]) -> Bool {
   }
 }
 
-spec fn Outcome.keeps_members_apart(self) -> Bool {
+internal spec fn Outcome.keeps_members_apart(self) -> Bool {
   every bought in @buys {
     every sold in @sells {
       if bought.lots > 0 and sold.lots > 0 { bought.order.owner() != sold.order.owner() }
@@ -166,11 +166,11 @@ spec fn Outcome.serves(self, book: [Order]) -> Bool {
     and (every fill in @sells { fill.lots == share_in(book, fill.order, volume) })
 }
 
-spec fn Outcome.all_orders(self) -> [Order] {
+internal spec fn Outcome.all_orders(self) -> [Order] {
   orders_in(@buys) + orders_in(@sells) + @removals.map(removal => removal.order)
 }
 
-spec fn has_repeated_id(orders: [Order]) -> Bool {
+internal spec fn has_repeated_id(orders: [Order]) -> Bool {
   any j in 0..orders.size {
     any i in 0..j { orders[i].id == orders[j].id }
   }
@@ -186,7 +186,7 @@ spec fn has_too_many_lots(orders: [Order], side: Side) -> Bool {
   total_lots(on_side(orders, side)) > Int.max_value()
 }
 
-spec fn is_malformed(orders: [Order]) -> Bool {
+internal spec fn is_malformed(orders: [Order]) -> Bool {
   has_repeated_id(orders) or has_too_many_lots(orders, :buy) or has_too_many_lots(orders, :sell)
 }
 
