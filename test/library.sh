@@ -1,5 +1,5 @@
 #!/bin/sh
-# Adds the library to a new project, as README.md says to, and clears an auction from there.
+# Adds the library to a new project, as README.md says to, and settles an auction from there.
 set -eu
 
 library=$(cd "$(dirname "$0")/../src/auction" && pwd)
@@ -13,6 +13,8 @@ stet add "$library" trade/auction
 cat > src/main.stet <<'END'
 import trade/auction { Trade }
 import trade/auction/orders { Order }
+import trade/auction/settlement { Settlement }
+import trade/auction/statements { Statement }
 
 fn main() {
   submitted = [
@@ -22,8 +24,14 @@ fn main() {
 
   trade: Trade = auction.clear(submitted, last_price: 6.50).trade else return
   Console.print("{trade.volume} at {trade.price}")
+
+  settled = Settlement.of([submitted[0].for_member("Ashby"), submitted[1]], last_price: 6.50)
+  statement = Statement.of(settled, "Bob") else return
+  for each in statement.deliveries { Console.print("{each.buyer} owes {each.amount()}") }
 }
 END
 
 printed=$(stet run src/main.stet)
-[ "$printed" = "10 at 6.50" ] || { echo "expected 10 at 6.50, but got: $printed"; exit 1; }
+expected="10 at 6.50
+Ashby owes 65.00"
+[ "$printed" = "$expected" ] || { echo "expected $expected, but got: $printed"; exit 1; }
