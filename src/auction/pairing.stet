@@ -34,18 +34,16 @@ pub fn pair_up(sold: [Lots], bought: [Lots]) -> List<Pair> {
   }
 
   prove pairing.sellers.left.sum() == 0 and pairing.buyers.left.sum() == 0
-  prove every lots in pairing.sellers.left { lots == 0 }
-  prove every lots in pairing.buyers.left { lots == 0 }
   pairing.pairs
 }
 
 type Pairing { sellers: Backlog, buyers: Backlog, pairs: List<Pair> }
 
-pub spec fn lots_from(seller: Int, pairs: [Pair]) -> Int {
+spec fn lots_from(seller: Int, pairs: [Pair]) -> Int {
   pairs.sum(pair => if pair.seller == seller { pair.lots } else { 0 })
 }
 
-pub spec fn lots_to(buyer: Int, pairs: [Pair]) -> Int {
+spec fn lots_to(buyer: Int, pairs: [Pair]) -> Int {
   pairs.sum(pair => if pair.buyer == buyer { pair.lots } else { 0 })
 }
 

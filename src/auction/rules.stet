@@ -4,14 +4,14 @@ part of auction
 internal spec fn orders_in(fills: [Fill]) -> [Order] { fills.map(fill => fill.order) }
 
 // The lots bought equal the lots sold.
-internal spec fn Outcome.is_balanced(self) -> Bool {
+spec fn Outcome.is_balanced(self) -> Bool {
   volume = if @trade is some(trade) { trade.volume } else { 0 }
   @buys.sum(fill => fill.lots) == volume and @sells.sum(fill => fill.lots) == volume
 }
 
 // Each fill is on the right side. If it has any lots, they're at a price and in a quantity that its
 // order allows.
-internal spec fn keeps_terms(fills: [Fill], side: Side, trade: Trade?) -> Bool {
+spec fn keeps_terms(fills: [Fill], side: Side, trade: Trade?) -> Bool {
   every fill in fills {
     fill.order.side == side
       and if fill.lots > 0 {

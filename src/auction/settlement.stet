@@ -5,10 +5,10 @@ part settlement_proofs
 
 import sorted
 import ./amounts { Amount }
-import ./auction { Fill, Outcome, Refusal, has_repeated_id, is_malformed, keeps_terms, orders_in }
+import ./auction { Fill, Outcome, Refusal, has_repeated_id, is_malformed, orders_in }
 import ./members { has_own_cross }
 import ./orders { Id, Lots, Order, Price, Quantity, Side }
-import ./pairing { Pair, lots_from, lots_to, pair_up }
+import ./pairing { pair_up }
 
 // `lines` has every order, earliest first, and `deliveries` is in the order that they were paired.
 pub type Settlement {
@@ -57,7 +57,11 @@ pub data Line { order: Order, filled: Lots? }
 // The seller and the buyer are members.
 pub data Delivery { seller: Id, buyer: Id, lots: Quantity, price: Price }
 
-pub fn Delivery.amount(self) -> Amount { Amount.of(@lots, @price) }
+pub fn Delivery.amount(self) -> Amount {
+  claim result.cents == @lots * @price.units
+
+  Amount.of(@lots, @price)
+}
 
 // Takes what `auction.clear` does, and refuses the same orders.
 pub fn Settlement.of(orders: [Order], last_price: Price?) -> Settlement fails Refusal {

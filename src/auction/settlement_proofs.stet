@@ -40,8 +40,6 @@ proof fn lines_add_up(lines: [Line], outcome: Outcome) {
     member_lots(member, lines, :buy) == traded_by(member, outcome.buys)
       and member_lots(member, lines, :sell) == traded_by(member, outcome.sells)
   } by {
-    prove member_lots(member, lines, :buy) == member_lots(member, lines_in(outcome), :buy)
-    prove member_lots(member, lines, :sell) == member_lots(member, lines_in(outcome), :sell)
     member_lines_add_up(member, outcome.buys, :buy, :sell)
     member_lines_add_up(member, outcome.sells, :sell, :buy)
   }

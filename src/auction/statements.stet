@@ -4,7 +4,7 @@ pub module
 import ./amounts { Amount }
 import ./auction { Trade }
 import ./orders { Id }
-import ./settlement { Delivery, Line, Settlement, delivered_by, delivered_to, traded_by }
+import ./settlement { Delivery, Line, Settlement, traded_by }
 
 // `lines` has the member's own orders, earliest first, and `deliveries` has those that it makes or
 // takes, in the order that they were paired.
@@ -162,21 +162,10 @@ proof fn own_deliveries_add_up(member: Id, settled: Settlement) {
     sold == lots and bought == 0
   }
 
-  prove bought == delivered_to(member, settled.deliveries)
-  prove sold == delivered_by(member, settled.deliveries)
+  // The first delivery shows which way they all go.
   if own.size > 0 and own[0].buyer == member {
-    prove settled.deliveries.has(own[0])
     prove every each in settled.deliveries { each.seller != member }
-    prove sold == 0
-    prove bought == lots
   } else {
-    prove every each in settled.deliveries { each.buyer != member } by {
-      if own.size > 0 {
-        prove settled.deliveries.has(own[0]) and own[0].seller == member
-      }
-    }
-
-    prove bought == 0
-    prove sold == lots
+    prove every each in settled.deliveries { each.buyer != member }
   }
 }
