@@ -19,7 +19,7 @@ data Options {
   last_price: Price?,        // last week's price, which breaks the final tie
   deliveries: Bool = false,  // print who delivers what to whom, as CSV, in place of the report
   statement: Text?,          // print a page to send to this member, in place of the report
-} where not deliveries or statement is none, "--deliveries and --statement can't be used together"
+}
 
 Options is cli.Cli {
   file as "FILE", last_price as "--last-price PRICE", statement as "--statement MEMBER"
@@ -65,6 +65,10 @@ fn report_error(exit_code: u8, message: Str) -> u8 {
 
 fn main() -> u8 {
   options = cli.read<Options>("auction") catch e { return cli.report(e) }
+  if options.deliveries and options.statement is not none {
+    return cli.report(cli.invalid("auction", "--deliveries and --statement can't be used together"))
+  }
+
   input = io.reader_or_stdin(options.file?.path()).read_all() catch e {
     return report_error(2, "{e}")
   }
