@@ -1,7 +1,7 @@
 # One price clearing auction
 
-A library that finds the single price at which sealed buy and sell orders trade the most, and a
-small command that drives it.
+A library that finds the single price at which sealed buy and sell orders trade the most, and
+settles the week between the members. A small command drives it.
 
 ## The command
 `stet release -o out/auction` builds it. Then:
@@ -29,13 +29,80 @@ submitted, earliest first,** since a row's position is its time. Each order take
 | Column | What it holds |
 |-|-|
 | `id` | A name that no other order has |
+| `member` | Whose order it is. If the cell is blank, or the column left out, that's the id |
 | `side` | `buy` or `sell` |
 | `quantity` | Whole lots, at least 1 |
 | `limit` | The most that a buyer pays for a lot, or the least that a seller takes: 0 or more, in whole cents |
 | `minimum` | The smallest acceptable fill, up to the quantity. The cell may be blank, or the column left out |
 
-It exits with 0 after a report, even if nothing traded, with 1 for a mistake in the orders, with 2
-for a bad option or a file that can't be read, and with 3 if the report couldn't be written.
+It exits with 0 after its output, even if nothing traded, with 1 for a mistake in the orders, with 2
+for a bad option or a file that can't be read, and with 3 if the output couldn't be written.
+
+## A week, from the orders to the statements
+A member may have many orders, on both sides. But if it has a bid at or above one of its own asks,
+the auction is refused, whatever their minimums.
+
+    $ cat examples/members.csv
+    id,member,side,quantity,limit,minimum
+    A1,Ashby,buy,40,13.00,
+    B1,Brook Mill,sell,35,10.50,
+    A2,Ashby,buy,60,12.00,50
+    D1,Dunn,sell,30,11.50,10
+    Eddy,,buy,30,12.00,
+    F1,"Firth, Ltd",buy,20,12.00,10
+    B2,Brook Mill,buy,25,10.49,
+    A3,Ashby,sell,45,13.01,
+    B3,Brook Mill,sell,15,11.00,
+
+The report is for the secretary alone, since it shows everybody's limits.
+
+    $ out/auction examples/members.csv --last-price 11.80
+    Traded 80 lots at 11.80.
+
+    Buyer  Limit  Quantity  Minimum  Filled
+    A1     13.00        40        -      40
+    Eddy   12.00        30        -      24
+    F1     12.00        20       10      16
+    B2     10.49        25        -       0
+
+    Seller  Limit  Quantity  Minimum  Filled
+    B1      10.50        35        -      35
+    B3      11.00        15        -      15
+    D1      11.50        30       10      30
+    A3      13.01        45        -       0
+
+    Removed  Side  Limit  Quantity  Minimum  Offered  At price
+    A2       buy   12.00        60       50       22     11.80
+
+The deliveries are CSV for the accounts. Names are written as given, so import them as text, or a
+spreadsheet will run one that starts with `=`.
+
+    $ out/auction examples/members.csv --last-price 11.80 --deliveries
+    seller,buyer,lots,price,amount
+    Brook Mill,Ashby,40,11.80,472.00
+    Dunn,Eddy,24,11.80,283.20
+    Brook Mill,"Firth, Ltd",10,11.80,118.00
+    Dunn,"Firth, Ltd",6,11.80,70.80
+
+Each member can be sent its statement. Give every run the same `--last-price`, since each clears the
+auction again.
+
+    $ out/auction examples/members.csv --last-price 11.80 --statement Ashby
+    Statement for Ashby
+    Traded 80 lots at 11.80.
+
+    Order  Side  Limit  Quantity  Minimum   Filled
+    A1     buy   13.00        40        -       40
+    A2     buy   12.00        60       50  removed
+    A3     sell  13.01        45        -        0
+
+    From        Lots  Amount
+    Brook Mill    40  472.00
+
+    Pays 472.00.
+
+A seller's has `To` and `Receives`, and one with no deliveries ends with `Nothing to settle.` A
+member with no order in the file, or both options together, counts as a bad option.
 
 ## The library
 It's the folder src/auction, which does no input or output. Another Stet project adds it with
@@ -56,6 +123,26 @@ test "a seller with a minimum is filled at last week's price" {
   expect outcome.trade?.price == 6.50
   expect outcome.sells[0].lots == 10
   expect outcome.removals.is_empty()
+}
+```
+
+To settle as well, use the modules `settlement` and `statements`. A `Settlement` has the `outcome`
+that `clear` gives, and the `deliveries`. Each statement takes one pass over the week.
+
+```stet
+import auction/settlement { Settlement }
+import auction/statements { Statement }
+
+test "a member with two orders gets one delivery" {
+  submitted = [
+    Order { id: "A1", side: :buy, quantity: 4, limit: 9.00 }.for_member("Ann"),
+    Order { id: "A2", side: :buy, quantity: 6, limit: 8.00 }.for_member("Ann"),
+    Order { id: "Bob", side: :sell, quantity: 15, limit: 4.00 },
+  ]
+
+  settled = Settlement.of(submitted, last_price: 6.50)
+  expect settled.deliveries.size == 1 and settled.deliveries[0].lots == 10
+  expect Statement.of(settled, "Ann")?.balance is some(:pays(amount)) and "{amount}" == "65.00"
 }
 ```
 
@@ -87,6 +174,16 @@ trades.
 **Give a reference price in the first week,** as `--last-price` or `last_price`. Without one, a
 single wild limit moves the middle: a lone buyer at 1000.00 pays a seller at 5.00 a price of 502.50.
 
+## How it settles
+It adds up each member's filled lots. Then, until none are left:
+1. If some seller and some buyer have exactly the same lots left, it pairs them. Of several such
+   amounts, it takes the largest.
+2. Otherwise, it pairs the seller with the most left and the buyer with the most left.
+
+The seller delivers the smaller of their two amounts. Of members that tie, it takes the one with the
+earliest order that traded. A minimum applies to an order's fill, so one delivery may be smaller.
+Settling a million orders, each from its own member, took 5 s and 650 MB.
+
 ## What's proved, and what's tested
 These are proved of `auction.clear`, for any orders. src/auction/rules.stet has the exact terms, with
 an order's reach in reach.stet, the best price in pricing.stet, and an order's share in
@@ -100,6 +197,7 @@ rationing.stet and sharing.stet.
 - Each order that remains gets exactly the share that step 3 gives it, down to the odd lots. At one
   limit, an order never gets less than a smaller one, or than a later one of the same size.
 - No order that remains is out of reach.
+- No member both buys and sells, so none trades with itself.
 - Adding an order whose minimum is above the lots within its reach, anywhere in the list, changes
   neither the price nor the lots that anybody trades, so long as the orders aren't then refused. It
   can change which of the orders that don't trade are listed as removed, and their figures.
@@ -114,25 +212,48 @@ rationing.stet and sharing.stet.
 - Every order is listed exactly once, as remaining or removed. Each side is listed with the best
   limit first, and equal limits in the order that they were submitted.
 - It always finishes, and never crashes while there's memory. It refuses orders if and only if two
-  have the same id, or one side's lots add up to more than 2^63 - 1. The id or side that a refusal
-  names is one that's at fault.
+  have the same id, one side's lots add up to more than 2^63 - 1, or a member has a bid at or above
+  one of its own asks. That last reason is only given if there's no other. The id, the side, or the
+  member and two orders that a refusal names are at fault.
 
-The proofs start at the list that `clear` is given, end at the outcome that it returns, and rely on
+These are proved of `Settlement.of` and `Statement.of`, in settlement.stet and statements.stet.
+- A settlement has the outcome that `clear` gives, and is refused just when `clear` refuses. It
+  always finishes, and never crashes while there's memory and fewer than 2^48 members.
+- Each member's deliveries add up to exactly the lots that its orders traded. No member delivers to
+  itself, or both makes and takes deliveries.
+- A delivery's amount is exactly its lots times the auction's price. A statement's amount is the
+  price times the lots that the member's orders bought or sold, and buyers pay in all exactly what
+  sellers receive.
+- A member has a statement if and only if it has an order. It has the price, the total traded, the
+  member's own orders with their fills and removals, earliest first, and its own deliveries.
+- Two weeks that agree on those, with the deliveries in the same order, give the same statement.
+
+The proofs start at the list of orders, end at the values that the library returns, and rely on
 the claims of Stet's standard library. They don't say that the removals leave the most that could
 trade, which isn't always so. An `Order`'s own limits, such as a minimum that's no more than its
 quantity, are checked at run time wherever the compiler can't prove them.
+
+These parts of the library are only tested:
+- Who is paired with whom, and in what order: against a slow model, on 3,000 drawn lists of amounts
+  and 2,000 drawn weeks of up to 80 orders.
+- Members change nothing else in the outcome: on drawn weeks of up to 60 orders.
+- An amount is written out correctly: on drawn amounts, and the largest.
+- An order with no member belongs to its id, and which two orders a refusal picks: by examples.
 
 Nothing about the command is proved. These are only tested:
 - Each row of the CSV reaches the library as written and in its place: on drawn files of up to 250
   orders, with shuffled columns, quotes, spaces and blank rows.
 - The report has the library's price, fills and removals, and nothing else: cell by cell, by running
   the command on drawn auctions of up to 150 orders. Its alignment is checked on one example.
+- A statement's page has its member's orders and deliveries, and nothing else: cell by cell, on
+  drawn weeks of up to 25 orders. The deliveries' CSV reads back as it was given, with drawn names.
 - Two stray quotes can't lose an order: at every pair of cell edges, in drawn files of up to 4.
 - Ids that look alike, as NOTES.md defines it, are refused, and a long id doesn't swell the rest of
-  the report: on drawn ids.
+  the report: on drawn ids. The same checks of members' names are tested by examples.
 - Bad rows, the wording of refusals, and the exit codes: by examples.
 
 As a check on the claims themselves, `clear` is compared with a slow model, on drawn auctions of up
 to 250 orders, with quantities and limits up to the largest allowed. test/run.sh runs the built
 command on 100,000 orders, and adds up its report. test/reach.sh runs it on 10,000 that are out of
-reach. test/library.sh adds the library to a new project, and calls it from there.
+reach. test/settle.sh settles a million orders, and adds up each member's deliveries.
+test/library.sh adds the library to a new project, and calls it from there.
