@@ -55,8 +55,8 @@
 - A removed order never comes back, even if later removals would have made room for it.
 - The price needn't be anybody's limit. It can be one cent above the best bid that gets nothing.
 - One run is one auction of one material. Nothing is saved, so last week's price has to be given.
-- Ids are compared exactly, so `Ann` and `ann` are two orders. So are members' names, in the file and
-  after `--statement`.
+- Ids are compared exactly, so `Ann` and `ann` are two orders. So are members' names, in the file
+  and after `--statement`.
 - An order with no member belongs to the member that's named like its id, along with any orders that
   name that member.
 - The report and the statements show a control character in an id or a name as U+FFFD, and leave out

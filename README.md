@@ -246,7 +246,8 @@ Nothing about the command is proved. These are only tested:
 - The report has the library's price, fills and removals, and nothing else: cell by cell, by running
   the command on drawn auctions of up to 150 orders. Its alignment is checked on one example.
 - A statement's page has its member's orders and deliveries, and nothing else: cell by cell, on
-  drawn weeks of up to 25 orders. The deliveries' CSV reads back as it was given, with drawn names.
+  drawn weeks of up to 25 orders.
+- The deliveries' CSV reads back as it was given: on drawn deliveries.
 - Two stray quotes can't lose an order: at every pair of cell edges, in drawn files of up to 4.
 - Ids that look alike, as NOTES.md defines it, are refused, and a long id doesn't swell the rest of
   the report: on drawn ids. The same checks of members' names are tested by examples.

@@ -34,5 +34,5 @@ awk -F, '
 ' members.csv deliveries.csv
 
 # This member bought 7,920 lots.
-last_line=$("$PROGRAM" members.csv --statement b1a | tail -n 1)
-[ "$last_line" = "Pays 19800.00." ] || { echo "expected Pays 19800.00, but got: $last_line"; exit 1; }
+last=$("$PROGRAM" members.csv --statement b1a | tail -n 1)
+[ "$last" = "Pays 19800.00." ] || { echo "expected Pays 19800.00, but got: $last"; exit 1; }

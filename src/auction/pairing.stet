@@ -33,7 +33,10 @@ pub fn pair_up(sold: [Lots], bought: [Lots]) -> List<Pair> {
     pairing.pair_equals(left_over)
   }
 
+  // The sides have the same lots left, so they run out together.
   prove pairing.sellers.left.sum() == 0 and pairing.buyers.left.sum() == 0
+  prove every lots in pairing.sellers.left { lots == 0 }
+  prove every lots in pairing.buyers.left { lots == 0 }
   pairing.pairs
 }
 
