@@ -15,18 +15,20 @@ pub fn pair_up(sold: [Lots], bought: [Lots]) -> List<Pair> {
   claim every buyer, lots in bought { lots_to(buyer, result) == lots }
   claim result.sum(pair => pair.lots) == sold.sum()
 
-  var pairing = Pairing { sellers: Backlog.of(sold), buyers: Backlog.of(bought), pairs: [] }
-  for lots in reverse sold.sorted() {
-    invariant pairing.accounts_for(sold, bought)
-
-    pairing.pair_equals(lots)
+  var pairing = Pairing {
+    sellers: Backlog.of(sold),
+    buyers: Backlog.of(bought),
+    pairs: [],
+    sold: proof_only(sold),
+    bought: proof_only(bought),
   }
+
+  for lots in reverse sold.sorted() { pairing.pair_equals(lots) }
 
   // No seller now has the same lots left as a buyer. Only what's left over from a pair can change
   // that, so it's the only amount to look for.
   while pairing.sellers.largest() is some(seller) and pairing.buyers.largest() is some(buyer) {
     decreases pairing.sellers.left.sum()
-    invariant pairing.accounts_for(sold, bought)
 
     left_over = (pairing.sellers.left[seller] - pairing.buyers.left[buyer]).abs()
     pairing.pair(seller, buyer)
@@ -40,7 +42,15 @@ pub fn pair_up(sold: [Lots], bought: [Lots]) -> List<Pair> {
   pairing.pairs
 }
 
-type Pairing { sellers: Backlog, buyers: Backlog, pairs: List<Pair> }
+// `sold` and `bought` are what each member began with, and are only for the claims.
+type Pairing {
+  sellers: Backlog,
+  buyers: Backlog,
+  pairs: List<Pair>,
+  sold: ProofOnly<[Lots]>,
+  bought: ProofOnly<[Lots]>,
+}
+  claim @accounts_for(@sold, @bought)
 
 spec fn lots_from(seller: Int, pairs: [Pair]) -> Int {
   pairs.sum(pair => if pair.seller == seller { pair.lots } else { 0 })
@@ -110,9 +120,7 @@ fn Backlog.of(lots: [Lots]) -> Backlog {
 
 fn Backlog.largest(self) -> Size? {
   claim if result is some(member) { member < @left.size and @left[member] > 0 }
-  claim if result is none {
-    every lots in @left { lots == 0 }
-  }
+  claim if result is none { @left.sum() == 0 }
 
   (try @waiting.first()).key.1
 }
