@@ -1,9 +1,13 @@
 # Notes
 
 ## Open questions about the spec
-- Does the order of a member's deliveries count as part of "their deliveries with this member"? It's
-  taken to, since a statement has to list them as they were paired. That order can hint at which of
-  two partners had more left, or submitted first. Sorting them by name would hide that.
+- What should `--round-to` do when the nearest multiple is past the limit of an order that trades?
+  With a bid of 11.74, an ask of 11.72 and a step of 0.05, it's 11.75, which breaks rule 2. The rule
+  is kept: the price goes to the multiple on its other side if that's allowed, or else isn't rounded
+  (rule 19). So the announced price isn't always a multiple.
+- May rounding take the price down to a bid that it had shut out? If a bid of 8.00 gets nothing and
+  the price is 8.01, then 8.00 would leave more demand unfilled. The ticket lets go of last week's
+  price and the middle, but not of that part of rule 5. So it's kept, and a step of 0.25 gives 8.25.
 
 ## Rules that must always hold
 1. The lots bought equal the lots sold.
@@ -11,7 +15,7 @@
 3. Nobody trades less than their minimum, or more than they asked for.
 4. Among the orders that remain, better prices fill completely before worse ones get anything.
 5. No other price would trade more among the orders that remain. Ties go to the least leftover
-   demand, and then to the price closest to last week's.
+   demand, and then to the price closest to last week's. Rounding can override only that last part.
 6. No order is lost or counted twice, and one is only removed for a share below its minimum, or for
    being out of reach. The first kind records the price and the share of the try that it came from.
    The second records the order's own limit, and the lots that were within its reach just then.
@@ -38,7 +42,15 @@
     else the two with the most left. Ties go to the member with the earliest order that traded.
 18. A statement shows nothing about other members except the price, the total traded, and their
     deliveries with this member. Two auctions that agree on those, and on this member's orders,
-    fills and removals, give it the same statement.
+    fills and removals, give it the same statement. The order of its deliveries counts as part of
+    them, and they're listed as they were paired.
+19. With a step, the price is rounded to the nearest multiple that trades as much and leaves as
+    little demand, or the lower of two that are as near. If there's no such multiple, it stays as it
+    is. With no step, or one of 0.01, nothing is rounded.
+20. Rounding never changes the lots that any order trades, the removals and their figures, or who
+    delivers to whom.
+21. The report, the deliveries and every statement give the same price, and every amount is worked
+    out from it.
 
 ## Other rules that a user would notice
 - Leftover demand is unfilled buy lots alone. So a shortage can push the price up from last week's,
@@ -54,6 +66,8 @@
   names the earliest such bid, and its member's lowest ask, or the earliest of those that tie.
 - A removed order never comes back, even if later removals would have made room for it.
 - The price needn't be anybody's limit. It can be one cent above the best bid that gets nothing.
+- A price that can't be rounded is printed like any other, with no warning.
+- Zero is a multiple of every step, so a price can round to 0.00 if the sellers' limits allow it.
 - One run is one auction of one material. Nothing is saved, so last week's price has to be given.
 - Ids are compared exactly, so `Ann` and `ann` are two orders. So are members' names, in the file
   and after `--statement`.
