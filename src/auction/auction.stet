@@ -1,11 +1,12 @@
 // The library's entry point, which clears a sealed auction at one price.
 pub module
 
-part rules, proofs, idle, swaying
+part rounding, rules, proofs, idle, swaying
 
 import ./members { find_own_cross, has_own_cross, is_own_cross }
 import ./orders {
-  Id, Lots, Order, Price, Side, are_distinct, at_limit, on_side, total_lots, willing_lots,
+  Id, Lots, Money, Order, Price, Side, Step, are_distinct, at_limit, on_side, total_lots,
+  willing_lots,
 }
 import ./pricing {
   best_price_is_unique, best_trade, is_best, is_best_price, same_lots_same_price,
@@ -48,7 +49,9 @@ Refusal is Shown {
 }
 
 // Clears the auction. List the orders as they were submitted, with the earliest first.
-pub fn clear(orders: [Order], last_price: Price?) -> Outcome fails Refusal {
+// The price is then rounded to the nearest multiple of `round_to` that trades as much and leaves as
+// little demand, so it never passes a trader's limit. If there's none, it isn't rounded.
+pub fn clear(orders: [Order], last_price: Price?, round_to: Step = 0.01) -> Outcome fails Refusal {
   claim terminates
   claim never panics
   claim fails == (is_malformed(orders) or has_own_cross(orders))
@@ -99,7 +102,7 @@ pub fn clear(orders: [Order], last_price: Price?) -> Outcome fails Refusal {
 
   outcome = settle(buys, sells, last_price, proof_only(orders))
   proof no_order_is_lost(outcome, orders, last_price)
-  outcome
+  outcome.rounded(round_to)
 }
 
 fn repeated_id(orders: [Order]) -> Id? {

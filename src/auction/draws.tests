@@ -1,7 +1,7 @@
 // Draws whole auctions for tests. Generated lists are short and their numbers are small, so these
 // choose a shape first: how many orders, how large, how dear and how crowded.
 import random { Rng }
-import ./orders { Id, Money, Order, Price, Side }
+import ./orders { Id, Money, Order, Price, Side, Step }
 
 pub data Auction { orders: List<Order>, last_price: Price? }
 
@@ -72,6 +72,13 @@ pub fn week(edit rng: Rng, most_orders: Int) -> Auction {
   }
 
   Auction { ..drawn, orders }
+}
+
+// Draws a step that's often of a size to matter to these orders.
+pub fn step(edit rng: Rng, orders: [Order]) -> Step {
+  highest = orders.map(order => order.limit.units).max() else 0
+  most_cents = one_of(edit rng, [5, highest / 100, highest / 5, highest, Int.max_value()])
+  Money.units(number(edit rng, 1, max(most_cents, 2)))
 }
 
 pub fn one_of<T: Copy>(edit rng: Rng, choices: [T]) -> T { choices[rng.below(choices.size)] }

@@ -3,7 +3,7 @@
 import random
 import ./auction { Fill, Outcome, Removal }
 import ./draws { Auction }
-import ./orders { Money, Order, Price, Quantity, Side }
+import ./orders { Money, Order, Price, Quantity, Side, Step }
 import ./pricing { Trade }
 
 // With so few prices, many orders tie, and there are still gaps between limits.
@@ -218,4 +218,50 @@ test "the outcome matches the model's in thin auctions" {
 
   expect kinds.count(each => each.count("r") > 10) >= 10
   expect kinds.count(each => each.contains("sr")) >= 5
+}
+
+// Tries every multiple that could matter to a small auction, and takes the nearest that scores as
+// well as the price did. `orders` are those that remain.
+fn model_rounded(orders: [Order], cents: Int, step: Int) -> Int {
+  multiples = List.filled_by(top_cents + 1, nth => nth * step)
+  as_good = multiples.filter(each => score(orders, each) == score(orders, cents))
+  as_good.min_by(each => ((each - cents).abs(), each)) else cents
+}
+
+test "the rounded price matches the model's" {
+  var rng = random.new(4), kinds = Map<Text, Int>()
+  for _ in 0..10_000 {
+    orders = orders_from(List.filled_by(2 + rng.below(5), _ => {
+      Draft {
+        side: Side.all[rng.below(2)],
+        quantity: 1 + rng.below(4),
+        cents: rng.below(top_cents + 1),
+        minimum: if rng.chance(0.3) { 1 + rng.below(4) } else { none },
+      }
+    }))
+
+    last_price: Price? = if rng.below(4) == 0 { none } else { Money.units(rng.below(12)) }
+    step: Step = Money.units(rng.between(1, top_cents + 1))
+    var expected = model_outcome(orders, last_price)
+    if edit expected.trade is some(trade) {
+      cents = trade.price.units
+      left = (expected.buys + expected.sells).map(fill => fill.order)
+      trade.price = Money.units(model_rounded(left, cents, step.units))
+      kinds.increment(rounding_kind(cents, trade.price.units, step.units))
+    }
+
+    expect auction.clear(orders, last_price, step) == expected
+  }
+
+  for kind in ["stays", "no multiple", "halfway", "nearest", "further up", "further down"] {
+    expect (kinds.get(kind) else 0) >= 20
+  }
+}
+
+fn rounding_kind(before: Int, after: Int, step: Int) -> Text {
+  if after % step != 0 { return "no multiple" }
+  if after == before { return "stays" }
+  moved = (after - before).abs()
+  if 2 * moved == step { return "halfway" }
+  if 2 * moved < step { "nearest" } else if after > before { "further up" } else { "further down" }
 }

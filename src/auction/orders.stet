@@ -3,6 +3,7 @@ pub module
 
 pub type Money = Decimal(2)
 pub type Price = Money where it >= 0, "can't be negative"
+pub type Step = Money where it >= 0.01, "must be at least 0.01"
 pub type Lots = Int where it >= 0
 pub type Quantity = Int where it >= 1, "must be at least 1"
 pub type Id = Text where not it.is_blank(), "can't be blank"

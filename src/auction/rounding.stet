@@ -1,0 +1,27 @@
+// Rounds the price of an auction that has cleared, and changes nothing else.
+part of auction
+
+// Moves the price to the nearest multiple of the step that's allowed, or the lower of two that are
+// as near. If no multiple is allowed, it stays.
+fn Outcome.rounded(take self, step: Step) -> Outcome {
+  trade = @trade else return self
+  excess = Money.units(trade.price.units % step.units)
+  if excess == 0 { return self }
+
+  // The prices that are allowed have no gaps, so only the two neighbors need trying.
+  below: Price = trade.price - excess
+  var price = trade.price
+  if @allows_move(trade.price, below) { price = below }
+  if below.checked_add(step) is some(above) and @allows_move(trade.price, above) {
+    if price != below or step - excess < excess { price = above }
+  }
+
+  Outcome { ..self, trade: Trade { ..trade, price } }
+}
+
+// Whether another price would trade as much, and leave as little demand. It has to suit the same
+// buyers, even those that get nothing, and every seller that trades.
+fn Outcome.allows_move(self, cleared: Price, other: Price) -> Bool {
+  @buys.all(fill => (fill.order.limit >= other) == (fill.order.limit >= cleared))
+    and @sells.all(fill => fill.lots == 0 or fill.order.limit <= other)
+}
