@@ -1,11 +1,11 @@
-// auction [FILE] [--last-price PRICE] [--deliveries | --statement MEMBER]
+// auction [FILE] [--last-price PRICE] [--round-to STEP] [--deliveries | --statement MEMBER]
 //
 // Reads a week's orders, clears the auction and prints the report, the deliveries or a statement.
 import auction
 import cli
 import io
 import system
-import auction/orders { Order, Price }
+import auction/orders { Order, Price, Step }
 import auction/settlement { Settlement }
 import auction/statements { Statement }
 import ./accounts
@@ -17,12 +17,16 @@ import ./report
 data Options {
   file: cli.File?,
   last_price: Price?,        // last week's price, which breaks the final tie
+  round_to: Step = 0.01,     // round the price to a multiple of this, if the orders' limits allow
   deliveries: Bool = false,  // print who delivers what to whom, as CSV, in place of the report
   statement: Text?,          // print a page to send to this member, in place of the report
 }
 
 Options is cli.Cli {
-  file as "FILE", last_price as "--last-price PRICE", statement as "--statement MEMBER"
+  file as "FILE",
+  last_price as "--last-price PRICE",
+  round_to as "--round-to STEP",
+  statement as "--statement MEMBER"
 }
 
 data NotUtf8 {}
@@ -42,19 +46,20 @@ fn orders_in(input: [u8]) -> List<Order> {
   order_file.parse(text)
 }
 
-fn report_for(input: [u8], last_price: Price?) -> Text {
-  report.render(auction.clear(orders_in(input), last_price))
+fn report_for(input: [u8], last_price: Price?, round_to: Step) -> Text {
+  report.render(auction.clear(orders_in(input), last_price, round_to))
 }
 
 fn output_for(input: [u8], options: Options) -> Text {
+  Options { last_price, round_to, .. } = options
   if options.statement is some(member) {
-    settled = Settlement.of(orders_in(input), options.last_price)
+    settled = Settlement.of(orders_in(input), last_price, round_to)
     statement = Statement.of(settled, member) else fail UnknownMember { name: member }
     report.render_statement(statement)
   } else if options.deliveries {
-    accounts.render(Settlement.of(orders_in(input), options.last_price).deliveries)
+    accounts.render(Settlement.of(orders_in(input), last_price, round_to).deliveries)
   } else {
-    report_for(input, options.last_price)
+    report_for(input, last_price, round_to)
   }
 }
 

@@ -214,6 +214,171 @@ test "a member that could trade with itself ends with 1, and no output" with sce
   })
 }
 
+test "the price rounds up to a nearer multiple" with scenarios {
+  input = "id,side,quantity,limit,minimum\nAnn,buy,10,12.00,\nMill,sell,10,11.47,\n"
+  expected = """
+    Traded 10 lots at 11.75.
+
+    Buyer  Limit  Quantity  Minimum  Filled
+    Ann    12.00        10        -      10
+
+    Seller  Limit  Quantity  Minimum  Filled
+    Mill    11.47        10        -      10
+
+    """
+  with_tool(() => {
+    expect run_command("--round-to 0.05", input) == CommandResult { stdout: expected }
+  })
+}
+
+test "the price rounds down to a nearer multiple" with scenarios {
+  input = "id,side,quantity,limit,minimum\nAnn,buy,10,12.00,\nMill,sell,15,5.24,\n"
+  expected = """
+    Traded 10 lots at 8.50.
+
+    Buyer  Limit  Quantity  Minimum  Filled
+    Ann    12.00        10        -      10
+
+    Seller  Limit  Quantity  Minimum  Filled
+    Mill     5.24        15        -      10
+
+    """
+  with_tool(() => {
+    expect run_command("--round-to 0.25", input) == CommandResult { stdout: expected }
+  })
+}
+
+test "a price that's halfway rounds down" with scenarios {
+  input = "id,side,quantity,limit,minimum\nAnn,buy,10,12.00,\nMill,sell,10,5.00,\n"
+  expected = """
+    Traded 10 lots at 6.00.
+
+    Buyer  Limit  Quantity  Minimum  Filled
+    Ann    12.00        10        -      10
+
+    Seller  Limit  Quantity  Minimum  Filled
+    Mill     5.00        10        -      10
+
+    """
+  with_tool(() => {
+    expect run_command("--last-price 6.25 --round-to 0.50", input)
+      == CommandResult { stdout: expected }
+  })
+}
+
+test "rounding leaves the limits and a removal's figures alone" with scenarios {
+  expected = """
+    Traded 80 lots at 11.85.
+
+    Buyer  Limit  Quantity  Minimum  Filled
+    A1     13.00        40        -      40
+    Eddy   12.00        30        -      24
+    F1     12.00        20       10      16
+    B2     10.49        25        -       0
+
+    Seller  Limit  Quantity  Minimum  Filled
+    B1      10.50        35        -      35
+    B3      11.00        15        -      15
+    D1      11.50        30       10      30
+    A3      13.01        45        -       0
+
+    Removed  Side  Limit  Quantity  Minimum  Offered  At price
+    A2       buy   12.00        60       50       22     11.83
+
+    """
+  with_tool(() => {
+    expect run_command("members.csv --last-price 11.83 --round-to 0.05")
+      == CommandResult { stdout: expected }
+  })
+}
+
+test "the deliveries have the rounded price" with scenarios {
+  expected = """
+    seller,buyer,lots,price,amount
+    Brook Mill,Ashby,40,11.85,474.00
+    Dunn,Eddy,24,11.85,284.40
+    Brook Mill,"Firth, Ltd",10,11.85,118.50
+    Dunn,"Firth, Ltd",6,11.85,71.10
+
+    """
+  with_tool(() => {
+    expect run_command("members.csv --last-price 11.83 --round-to 0.05 --deliveries")
+      == CommandResult { stdout: expected }
+  })
+}
+
+test "a statement has the rounded price" with scenarios {
+  input = "id,side,quantity,limit,minimum\nAnn,buy,10,12.50,\nMill,sell,10,11.83,\n"
+  expected = """
+    Statement for Mill
+    Traded 10 lots at 11.85.
+
+    Order  Side  Limit  Quantity  Minimum  Filled
+    Mill   sell  11.83        10        -      10
+
+    To   Lots  Amount
+    Ann    10  118.50
+
+    Receives 118.50.
+
+    """
+  with_tool(() => {
+    expect run_command("--last-price 11.00 --round-to 0.05 --statement Mill", input)
+      == CommandResult { stdout: expected }
+  })
+}
+
+test "if nothing trades, rounding changes nothing" with scenarios {
+  input = "id,side,quantity,limit,minimum\nAnn,buy,10,4.98,\nMill,sell,10,5.02,\n"
+  expected = """
+    Nothing traded.
+
+    Buyer  Limit  Quantity  Minimum  Filled
+    Ann     4.98        10        -       0
+
+    Seller  Limit  Quantity  Minimum  Filled
+    Mill     5.02        10        -       0
+
+    """
+  with_tool(() => {
+    expect run_command("--round-to 0.05", input) == CommandResult { stdout: expected }
+  })
+}
+
+test "every page has the same price when a limit rules out the nearest multiple" with scenarios {
+  input = "{header}Ann,buy,10,11.74\nMill,sell,10,11.69\n"
+  (step, price, amount) = each(("0.05", "11.70", "117.00"), ("0.25", "11.74", "117.40"))
+  options = "--last-price 12 --round-to {step}"
+  with_tool(() => {
+    expect run_command(options, input).stdout.starts_with("Traded 10 lots at {price}.\n")
+    expect run_command("{options} --deliveries", input).stdout.ends_with(",{price},{amount}\n")
+    for member in ["Ann", "Mill"] {
+      page = run_command("{options} --statement {member}", input).stdout
+      expect page.contains("\nTraded 10 lots at {price}.\n") and page.ends_with(" {amount}.\n")
+    }
+  })
+}
+
+test "a step of 0.01 changes no answer" with scenarios {
+  options = each("", "--last-price 11.83", "--deliveries", "--statement Ashby")
+  with_tool(() => {
+    expect run_command("members.csv {options} --round-to 0.01")
+      == run_command("members.csv {options}")
+  })
+}
+
+test "a step that isn't a price of at least 0.01 ends with 2, and no output" with scenarios {
+  input = "id,side,quantity,limit,minimum\nAnn,buy,10,12.00,\nMill,sell,10,11.47,\n"
+  with_tool(() => {
+    expect run_command("--round-to 0.00", input)
+      == refusal(2, "--round-to: must be at least 0.01 (see --help)")
+    for step in ["0", "-0.05", "0.005", "0.055", "five", "''", "", "92233720368547758.08"] {
+      run = run_command("--round-to {step}", input)
+      expect run.exit_code == 2 and run.stdout == ""
+    }
+  })
+}
+
 // The report's lines, with a bar in place of the spaces between cells.
 fn unaligned(printed: Str) -> List<Text> {
   printed.lines().map(line => {
@@ -341,7 +506,7 @@ test "a name can't add a line to a statement, or pad its other rows" {
 test "one long id doesn't pad every other row" {
   rows = List.filled_by(1000, at => "b{at},buy,1,1\n").join("")
   id = each("x", "\u{1}").repeat(10_000)
-  printed = report_for("{header}{id},buy,1,1\n{rows}", none)
+  printed = report_for("{header}{id},buy,1,1\n{rows}", none, round_to: 0.01)
   expect printed.size < 100_000
 }
 
@@ -419,6 +584,6 @@ test "damaged input doesn't crash or hang the program" (position: u16, new_byte:
   index = Int(position) % input.size
   if new_byte is some(byte) { input[index] = byte } else { input.truncate(index) }
   _ = tasks.isolated(limits: tasks.Limits { cpu: :total(1s), memory: 1 << 28 }, () => {
-    report_for(input, 11.80) catch e { "{e}" }
+    report_for(input, 11.80, round_to: 0.01) catch e { "{e}" }
   })
 }

@@ -7,7 +7,7 @@ import sorted
 import ./amounts { Amount }
 import ./auction { Fill, Outcome, Refusal, has_repeated_id, is_malformed, orders_in }
 import ./members { has_own_cross }
-import ./orders { Id, Lots, Order, Price, Quantity, Side }
+import ./orders { Id, Lots, Order, Price, Quantity, Side, Step }
 import ./pairing { pair_up }
 
 // `lines` has every order, earliest first, and `deliveries` is in the order that they were paired.
@@ -64,17 +64,18 @@ pub fn Delivery.amount(self) -> Amount {
 }
 
 // Takes what `auction.clear` does, and refuses the same orders.
-pub fn Settlement.of(orders: [Order], last_price: Price?) -> Settlement fails Refusal {
+pub fn Settlement.of(orders: [Order], last_price: Price?, round_to: Step = 0.01) -> Settlement
+    fails Refusal {
   claim terminates
   claim never panics except [sorted.SortedMap.count_one_more]  // That takes 2^48 members.
   claim fails == (is_malformed(orders) or has_own_cross(orders))
   claim if succeeds {
-    auction.clear(orders, last_price) returns outcome and result.outcome == outcome
+    auction.clear(orders, last_price, round_to) returns outcome and result.outcome == outcome
   }
 
   claim if succeeds { result.lines.map(line => line.order) == orders }
 
-  outcome = auction.clear(orders, last_price)
+  outcome = auction.clear(orders, last_price, round_to)
   lines = lines_for(orders, outcome)
   proof lines_add_up(lines, outcome)
   deliveries = if outcome.trade is some(trade) { deliveries_for(lines, trade.price) } else { [] }

@@ -88,3 +88,15 @@ test "the deliveries match the model's" {
 
   expect sizes.count(size => size > 20) >= 100
 }
+
+test "rounding changes the deliveries' price, and not who delivers what to whom" (seed: Int) {
+  var rng = random.new(seed)
+  Auction { orders, last_price } = draws.week(edit rng, most_orders: 40)
+  step = draws.step(edit rng, orders)
+  plain = Settlement.of(orders, last_price)
+  rounded = Settlement.of(orders, last_price, step)
+  expect rounded.outcome == auction.clear(orders, last_price, step) and rounded.lines == plain.lines
+
+  price = rounded.outcome.trade?.price else 0
+  expect rounded.deliveries == plain.deliveries.map(each => Delivery { ..each, price })
+}
