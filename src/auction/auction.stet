@@ -9,8 +9,8 @@ import ./orders {
   willing_lots,
 }
 import ./pricing {
-  best_price_is_unique, best_trade, is_best, is_best_price, same_lots_same_price,
-  same_trading_same_price, trade_alike, volume_at,
+  are_as_good, best_price_is_unique, best_trade, is_best, is_best_price, is_multiple, is_rounded,
+  same_lots_same_price, same_trading_same_price, trade_alike, trades_most, volume_at,
 }
 import ./queues { Queue, filter_keeps_order, has_true_times, keeps_time }
 import ./rationing { lots_ahead, ration, share_of }
@@ -63,12 +63,11 @@ pub fn clear(orders: [Order], last_price: Price?, round_to: Step = 0.01) -> Outc
     not is_malformed(orders) and crosses_itself(member, bid, ask, orders)
   }
 
-  claim if succeeds { result.keeps_rules(last_price) }
+  claim if succeeds { result.is_fair() }
+  claim if succeeds and round_to == 0.01 { result.keeps_rules(last_price) }
 
   // No member trades with itself, or both buys and sells.
-  claim if succeeds { result.keeps_members_apart() } by {
-    no_cross_keeps_apart(result, orders, last_price)
-  }
+  claim if succeeds { result.keeps_members_apart() } by { no_cross_keeps_apart(result, orders) }
 
   // No order is lost, changed or listed twice.
   claim if succeeds { is_permutation(result.all_orders(), orders) }

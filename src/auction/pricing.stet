@@ -1,5 +1,5 @@
 // Chooses the one price at which everybody trades.
-import ./orders { Lots, Money, Order, Price, Quantity, on_side, total_lots, willing_lots }
+import ./orders { Lots, Money, Order, Price, Quantity, Step, on_side, total_lots, willing_lots }
 import ./queues { Queue, unwilling_from, willing_through }
 
 // A price, and the number of lots that change hands at it.
@@ -68,6 +68,41 @@ pub spec fn is_best_price(
 ) -> Bool {
   (every other: Price { not is_better(other, chosen, buys, sells, last_price) })
     and if last_price is none { is_middle(chosen, buys, sells) }
+}
+
+// Whether a trade is all that its price allows, and no price trades more, or as much with less
+// demand left over.
+pub spec fn trades_most(trade: Trade?, buys: [Order], sells: [Order]) -> Bool {
+  chosen = trade else return every price: Price { volume_at(buys, sells, price) == 0 }
+  chosen.volume == volume_at(buys, sells, chosen.price)
+    and every other: Price { not is_better(other, chosen.price, buys, sells, none) }
+}
+
+// Whether two prices trade as much as each other, and leave as much demand.
+pub spec fn are_as_good(a: Price, b: Price, buys: [Order], sells: [Order]) -> Bool {
+  volume_at(buys, sells, a) == volume_at(buys, sells, b)
+    and leftover_demand(buys, sells, a) == leftover_demand(buys, sells, b)
+}
+
+pub spec fn is_multiple(price: Price, step: Step) -> Bool { price.units % step.units == 0 }
+
+// Whether a price is the nearest multiple that's as good as the cleared price, or the lower of two
+// that are as near. It's the cleared price itself if no multiple is as good.
+pub spec fn is_rounded(
+  price: Price,
+  cleared: Price,
+  step: Step,
+  buys: [Order],
+  sells: [Order],
+) -> Bool {
+  are_as_good(price, cleared, buys, sells)
+    and (is_multiple(price, step) or price == cleared)
+    and every other: Price {
+      if is_multiple(other, step) and are_as_good(other, cleared, buys, sells) {
+        is_multiple(price, step)
+          and (distance(price, cleared), price) <= (distance(other, cleared), other)
+      }
+    }
 }
 
 // Chooses among all prices in whole cents, and not just the limits. Minimums play no part here.

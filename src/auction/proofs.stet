@@ -364,8 +364,8 @@ proof fn no_order_is_lost(outcome: Outcome, submitted: [Order], last_price: Pric
 }
 
 // A bid and an ask that both trade both accept the price, so they cross.
-proof fn no_cross_keeps_apart(outcome: Outcome, submitted: [Order], last_price: Price?) {
-  require outcome.keeps_rules(last_price), is_permutation(outcome.all_orders(), submitted)
+proof fn no_cross_keeps_apart(outcome: Outcome, submitted: [Order]) {
+  require outcome.is_fair(), is_permutation(outcome.all_orders(), submitted)
   require not has_own_cross(submitted)
   claim outcome.keeps_members_apart()
 

@@ -4,6 +4,10 @@ part of auction
 // Moves the price to the nearest multiple of the step that's allowed, or the lower of two that are
 // as near. If no multiple is allowed, it stays.
 fn Outcome.rounded(take self, step: Step) -> Outcome {
+  proved require @is_fair()
+  claim result.is_rounding_of(old self, step) and result.is_fair()
+  claim if step == 0.01 { result == old self }
+
   trade = @trade else return self
   excess = Money.units(trade.price.units % step.units)
   if excess == 0 { return self }
@@ -22,6 +26,9 @@ fn Outcome.rounded(take self, step: Step) -> Outcome {
 // Whether another price would trade as much, and leave as little demand. It has to suit the same
 // buyers, even those that get nothing, and every seller that trades.
 fn Outcome.allows_move(self, cleared: Price, other: Price) -> Bool {
+  proved require @is_fair() and @trade?.price == cleared
+  claim result == are_as_good(other, cleared, orders_in(@buys), orders_in(@sells))
+
   @buys.all(fill => (fill.order.limit >= other) == (fill.order.limit >= cleared))
     and @sells.all(fill => fill.lots == 0 or fill.order.limit <= other)
 }

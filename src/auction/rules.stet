@@ -55,7 +55,8 @@ spec fn Removal.is_justified(self) -> Bool {
   0 < @offered < @order.minimum and @order.accepts(@price)
 }
 
-spec fn Outcome.keeps_rules(self, last_price: Price?) -> Bool {
+// The rules that hold whether or not the price is rounded.
+spec fn Outcome.is_fair(self) -> Bool {
   @is_balanced()
     and keeps_terms(@buys, :buy, @trade)
     and keeps_terms(@sells, :sell, @trade)
@@ -63,8 +64,27 @@ spec fn Outcome.keeps_rules(self, last_price: Price?) -> Bool {
     and keeps_priority(@sells)
     and keeps_size_and_time(@buys)
     and keeps_size_and_time(@sells)
-    and is_best(@trade, orders_in(@buys), orders_in(@sells), last_price)
+    and trades_most(@trade, orders_in(@buys), orders_in(@sells))
     and every removal in @removals { removal.is_justified() }
+}
+
+// Until it's rounded, the price also breaks the final tie by last week's, or by the middle.
+spec fn Outcome.keeps_rules(self, last_price: Price?) -> Bool {
+  @is_fair() and is_best(@trade, orders_in(@buys), orders_in(@sells), last_price)
+}
+
+// The price is rounded, and nothing else differs.
+internal spec fn Outcome.is_rounding_of(self, cleared: Outcome, step: Step) -> Bool {
+  @buys == cleared.buys
+    and @sells == cleared.sells
+    and @removals == cleared.removals
+    and if cleared.trade is some(before) {
+      @trade is some(after)
+        and after.volume == before.volume
+        and is_rounded(after.price, before.price, step, orders_in(@buys), orders_in(@sells))
+    } else {
+      @trade is none
+    }
 }
 
 // The book after some removals: the orders that are still in the auction, earliest first.
@@ -219,5 +239,12 @@ pub proof fn unreachable_minimum_sways_nothing(orders: [Order], added: Size, las
 
   if clear(orders, last_price) returns after and clear(others, last_price) returns before {
     adding_keeps_trades(orders, added, after, before, last_price)
+  }
+}
+
+// With a step, the outcome is the one with no step, but for its rounded price.
+pub proof fn rounding_changes_only_the_price(orders: [Order], last_price: Price?, step: Step) {
+  claim if clear(orders, last_price, step) returns rounded {
+    clear(orders, last_price) returns cleared and rounded.is_rounding_of(cleared, step)
   }
 }
