@@ -228,17 +228,29 @@ spec fn have_same_trades(a: Outcome, b: Outcome) -> Bool {
 }
 
 // An order whose minimum is above the lots within its reach changes neither the price nor the lots
-// that anybody trades, wherever it's added.
-pub proof fn unreachable_minimum_sways_nothing(orders: [Order], added: Size, last_price: Price?) {
+// that anybody trades, wherever it's added and whatever the step.
+pub proof fn unreachable_minimum_sways_nothing(
+  orders: [Order],
+  added: Size,
+  last_price: Price?,
+  step: Step,
+) {
   require added < orders.size, lots_within_reach(orders[added], orders) < orders[added].minimum
 
   spec others = orders.without(added)
-  claim if clear(orders, last_price) returns after and clear(others, last_price) returns before {
+  claim if clear(orders, last_price, step) returns after
+      and clear(others, last_price, step) returns before {
     have_same_trades(after, before)
   }
 
   if clear(orders, last_price) returns after and clear(others, last_price) returns before {
     adding_keeps_trades(orders, added, after, before, last_price)
+    rounding_changes_only_the_price(orders, last_price, step)
+    rounding_changes_only_the_price(others, last_price, step)
+    if clear(orders, last_price, step) returns rounded_after
+        and clear(others, last_price, step) returns rounded_before {
+      alike_round_alike(after, rounded_after, before, rounded_before, step)
+    }
   }
 }
 

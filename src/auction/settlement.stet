@@ -45,6 +45,10 @@ pub spec fn delivered_to(member: Str, deliveries: [Delivery]) -> Int {
   deliveries.sum(each => if each.buyer == member { each.lots } else { 0 })
 }
 
+pub spec fn without_prices(deliveries: [Delivery]) -> [(Id, Id, Quantity)] {
+  deliveries.map(each => (each.seller, each.buyer, each.lots))
+}
+
 pub spec fn lines_in(outcome: Outcome) -> [Line] {
   outcome.buys.map(fill => Line { order: fill.order, filled: fill.lots })
     + outcome.sells.map(fill => Line { order: fill.order, filled: fill.lots })
@@ -81,6 +85,24 @@ pub fn Settlement.of(orders: [Order], last_price: Price?, round_to: Step = 0.01)
   deliveries = if outcome.trade is some(trade) { deliveries_for(lines, trade.price) } else { [] }
   proof deliveries_go_one_way(deliveries, outcome)
   Settlement { outcome, lines, deliveries }
+}
+
+// Rounding changes the price of each delivery, and not who delivers how many lots to whom.
+pub proof fn rounding_keeps_deliveries(orders: [Order], last_price: Price?, step: Step) {
+  claim if Settlement.of(orders, last_price, step) returns rounded
+      and Settlement.of(orders, last_price) returns plain {
+    without_prices(rounded.deliveries) == without_prices(plain.deliveries)
+  }
+
+  auction.rounding_changes_only_the_price(orders, last_price, step)
+  if Settlement.of(orders, last_price, step) returns rounded
+      and Settlement.of(orders, last_price) returns plain {
+    prove rounded.lines == plain.lines
+    if rounded.outcome.trade is some(after) and plain.outcome.trade is some(before) {
+      lines_add_up(plain.lines, plain.outcome)
+      price_plays_no_part(plain.lines, after.price, before.price)
+    }
+  }
 }
 
 fn lines_for(orders: [Order], outcome: Outcome) -> List<Line> {

@@ -64,3 +64,8 @@ proof fn deliveries_go_one_way(deliveries: [Delivery], outcome: Outcome) {
     every other in deliveries { one.seller != other.buyer }
   }
 }
+
+proof fn price_plays_no_part(lines: [Line], a: Price, b: Price) {
+  require side_lots(lines, :sell) == side_lots(lines, :buy) <= Int.max_value()
+  claim without_prices(deliveries_for(lines, a)) == without_prices(deliveries_for(lines, b))
+}

@@ -191,6 +191,7 @@ proof fn same_core_same_active(a: [Order], b: [Order], submitted: [Order]) {
 spec fn try_alike(a: [Order], b: [Order], last_price: Price?) -> Bool {
   every price: Price {
     volume_in(a, price) == volume_in(b, price)
+      and (volume_in(a, price) == 0 or demand_in(a, price) == demand_in(b, price))
       and (every order: Order { lots_given(a, order, price) == lots_given(b, order, price) })
       and every other: Price {
         if is_tried_at(a, price, last_price) and is_tried_at(b, other, last_price) {
@@ -207,6 +208,13 @@ proof fn same_active_same_try(a: [Order], b: [Order], last_price: Price?) {
   prove every price: Price { volume_in(a, price) == volume_in(b, price) } by {
     idle_keeps_volume(a, price)
     idle_keeps_volume(b, price)
+  }
+
+  prove every price: Price {
+    volume_in(a, price) == 0 or demand_in(a, price) == demand_in(b, price)
+  } by {
+    idle_adds_no_lots(a, :buy, price)
+    idle_adds_no_lots(b, :buy, price)
   }
 
   prove every price: Price {
@@ -231,6 +239,10 @@ proof fn same_active_same_try(a: [Order], b: [Order], last_price: Price?) {
 spec fn Outcome.is_end_of(self, book: [Order], last_price: Price?) -> Bool {
   opaque
   none_out_of_reach(book)
+    and (every price: Price {
+      volume_at(orders_in(@buys), orders_in(@sells), price) == volume_in(book, price)
+        and willing_lots(orders_in(@buys), price) == demand_in(book, price)
+    })
     and if @trade is some(trade) {
       is_tried_at(book, trade.price, last_price)
         and trade.volume == volume_in(book, trade.price)
@@ -273,6 +285,14 @@ proof fn outcome_is_the_end(outcome: Outcome, book: [Order], last_price: Price?)
 
   spec buys = orders_in(outcome.buys)
   spec sells = orders_in(outcome.sells)
+  prove every price: Price {
+    volume_at(buys, sells, price) == volume_in(book, price)
+      and willing_lots(buys, price) == demand_in(book, price)
+  } by {
+    lots_carry_over(buys, :buy, book, price)
+    lots_carry_over(sells, :sell, book, price)
+  }
+
   if outcome.trade is some(trade) {
     price_carries_over(trade, buys, sells, book, last_price)
     prove is_tried_at(book, trade.price, last_price)
@@ -287,11 +307,6 @@ proof fn outcome_is_the_end(outcome: Outcome, book: [Order], last_price: Price?)
     } by {
       lists_its_side(buys, :buy, book, fill.order)
       lists_its_side(sells, :sell, book, fill.order)
-    }
-  } else {
-    prove every price: Price { volume_in(book, price) == volume_at(buys, sells, price) } by {
-      lots_carry_over(buys, :buy, book, price)
-      lots_carry_over(sells, :sell, book, price)
     }
   }
 }
@@ -361,6 +376,25 @@ proof fn part_keeps_order(book: [Order], submitted: [Order], a: Order, b: Order)
   filter_keeps_order(submitted, a, b, order => book.has(order))
 }
 
+// Whether two outcomes have the same trades, and would allow the same prices in rounding.
+spec fn end_alike(a: Outcome, b: Outcome) -> Bool {
+  have_same_trades(a, b) and every price: Price {
+    trade_alike(orders_in(a.buys), orders_in(a.sells), orders_in(b.buys), orders_in(b.sells), price)
+  }
+}
+
+proof fn alike_round_alike(
+  a: Outcome,
+  rounded_a: Outcome,
+  b: Outcome,
+  rounded_b: Outcome,
+  step: Step,
+) {
+  require a.is_fair(), end_alike(a, b)
+  require rounded_a.is_rounding_of(a, step), rounded_b.is_rounding_of(b, step)
+  claim have_same_trades(rounded_a, rounded_b)
+}
+
 proof fn same_try_same_end(
   a: [Order],
   a_end: Outcome,
@@ -371,7 +405,7 @@ proof fn same_try_same_end(
   require try_alike(a, b, last_price),
     a_end.is_end_of(a, last_price),
     b_end.is_end_of(b, last_price)
-  claim have_same_trades(a_end, b_end)
+  claim end_alike(a_end, b_end)
 
   unfold a_end.is_end_of(a, last_price)
   unfold b_end.is_end_of(b, last_price)
@@ -392,7 +426,7 @@ proof fn same_core_same_trades(
   require share_a_core(a, b, submitted)
   require a_end.follows(a, a_removals, last_price), b_end.follows(b, b_removals, last_price)
   decreases a_removals.size + b_removals.size
-  claim have_same_trades(a_end, b_end)
+  claim end_alike(a_end, b_end)
 
   if not none_out_of_reach(a) {
     prove a_removals.size > 0 and a_removals[0].is_first_out_of_reach(a)
@@ -443,7 +477,7 @@ proof fn adding_keeps_trades(
 
   require are_distinct(orders), after.clears(orders, last_price), before.clears(others, last_price)
 
-  claim have_same_trades(after, before)
+  claim end_alike(after, before)
 
   outcome_follows(after, orders, 0, last_price)
   outcome_follows(before, others, 0, last_price)
