@@ -12,7 +12,7 @@ stet add "$library" trade/auction
 
 cat > src/main.stet <<'END'
 import trade/auction { Trade }
-import trade/auction/orders { Order }
+import trade/auction/orders { Order, Step }
 import trade/auction/settlement { Settlement }
 import trade/auction/statements { Statement }
 
@@ -28,10 +28,16 @@ fn main() {
   settled = Settlement.of([submitted[0].for_member("Ashby"), submitted[1]], last_price: 6.50)
   statement = Statement.of(settled, "Bob") else return
   for each in statement.deliveries { Console.print("{each.buyer} owes {each.amount()}") }
+
+  step: Step = 0.25
+  for each in Settlement.of(submitted, last_price: 6.70, round_to: step).deliveries {
+    Console.print("rounded to {each.price}")
+  }
 }
 END
 
 printed=$(stet run src/main.stet)
 expected="10 at 6.50
-Ashby owes 65.00"
+Ashby owes 65.00
+rounded to 6.75"
 [ "$printed" = "$expected" ] || { echo "expected $expected, but got: $printed"; exit 1; }

@@ -32,6 +32,20 @@ awk '
   }
 ' report
 
+# Beside one bid and one ask that trade, 100,000 orders get nothing. The price clears a cent above
+# the best of those bids, so it has to round up, and only the first line may change.
+awk 'BEGIN {
+  print "id,side,quantity,limit\nAnn,buy,10,12.00\nMill,sell,10,5.00"
+  for (i = 0; i < 100000; i++) {
+    printf "o%d,%s,1,%.2f\n", i, i % 2 ? "buy" : "sell", (i % 2 ? 4 : 9) + i % 401 / 100
+  }
+}' > idle.csv
+
+"$PROGRAM" idle.csv --last-price 6 | sed '1s/ at 8\.01\./ at 8.25./' > expected
+"$PROGRAM" idle.csv --last-price 6 --round-to 0.25 > rounded
+[ "$(head -n 1 rounded)" = "Traded 10 lots at 8.25." ] || { head -n 1 rounded; exit 1; }
+cmp expected rounded
+
 # A report that can't be written isn't a success.
 code=0
 "$PROGRAM" orders.csv > /dev/full 2> errors || code=$?
