@@ -84,8 +84,8 @@ spreadsheet will run one that starts with `=`.
     Brook Mill,"Firth, Ltd",10,11.80,118.00
     Dunn,"Firth, Ltd",6,11.80,70.80
 
-Each member can be sent its statement. Give every run the same `--last-price`, since each clears the
-auction again.
+Each member can be sent its statement. Give every run the same `--last-price` and `--round-to`,
+since each clears the auction again.
 
     $ out/auction examples/members.csv --last-price 11.80 --statement Ashby
     Statement for Ashby
@@ -103,6 +103,31 @@ auction again.
 
 A seller's has `To` and `Receives`, and one with no deliveries ends with `Nothing to settle.` A
 member with no order in the file, or both options together, counts as a bad option.
+
+## Rounding the price
+`--round-to STEP` rounds the price to the nearest multiple of STEP, or down if it's exactly halfway.
+STEP is written like any price, and is at least 0.01. This week clears at 11.83:
+
+    $ out/auction examples/members.csv --last-price 11.83 --round-to 0.05 --deliveries
+    seller,buyer,lots,price,amount
+    Brook Mill,Ashby,40,11.85,474.00
+    Dunn,Eddy,24,11.85,284.40
+    Brook Mill,"Firth, Ltd",10,11.85,118.50
+    Dunn,"Firth, Ltd",6,11.85,71.10
+
+The report and the statements give 11.85 too. The fills, the removals with their "Offered" and "At
+price", and who delivers to whom are the same as without the option.
+
+**The price isn't always the nearest multiple, or a multiple at all.** It never passes the limit of
+an order that trades, and never comes down to a remaining bid that was below it. If the nearest
+multiple would, it goes to the one on its other side. If that would too, it isn't rounded. With a
+step of 0.25:
+
+| Orders | Clears at | Rounds to |
+|-|-|-|
+| A bid of 11.74 and an ask of 11.00 trade | 11.74 | 11.50, since 11.75 is above the bid |
+| A bid of 12.00 and an ask of 5.00 trade, and a bid of 8.00 gets nothing | 8.01 | 8.25, since 8.00 would leave that bid wanting |
+| A bid of 11.74 and an ask of 11.72 trade | 11.73 | 11.73, since no multiple suits both |
 
 ## The library
 It's the folder src/auction, which does no input or output. Another Stet project adds it with
@@ -146,6 +171,20 @@ test "a member with two orders gets one delivery" {
 }
 ```
 
+`clear` and `Settlement.of` both take `round_to`, which is an `orders.Step`.
+
+```stet
+test "the price is rounded to a step" {
+  submitted = [
+    Order { id: "Ann", side: :buy, quantity: 10, limit: 12.00 },
+    Order { id: "Mill", side: :sell, quantity: 10, limit: 11.47 },
+  ]
+
+  expect auction.clear(submitted, last_price: none).trade?.price == 11.73
+  expect auction.clear(submitted, last_price: none, round_to: 0.05).trade?.price == 11.75
+}
+```
+
 ## How it clears
 1. **Reach.** The lots within reach of an order are the whole quantities of the other side's
    remaining orders that would trade at its limit, whatever their own minimums. It's out of reach if
@@ -162,6 +201,9 @@ test "a member with two orders gets one delivery" {
 4. **Minimums.** An order is short if its share is above zero and below its minimum. The short order
    with the largest minimum is removed, or the latest of those that tie, and it starts again at
    step 1. The report gives the share that it was offered, and the price at that try.
+5. **Rounding.** Given a step, it moves the final price to the nearest multiple that trades as many
+   lots and leaves as little demand, or the lower of two that are as near. If there's no such
+   multiple, the price stays.
 
 Each removal costs another pass over the orders. A million orders with 134 removals took 5 s, and
 30,000 orders at one limit, all of them removed, took 7 s. Removing 30,000 that were out of reach
@@ -185,15 +227,18 @@ earliest order that traded. A minimum applies to an order's fill, so one deliver
 Settling a million orders, each from its own member, took 5 s and 650 MB.
 
 ## What's proved, and what's tested
-These are proved of `auction.clear`, for any orders. src/auction/rules.stet has the exact terms, with
-an order's reach in reach.stet, the best price in pricing.stet, and an order's share in
-rationing.stet and sharing.stet.
+These are proved of `auction.clear`, for any orders and any step. src/auction/rules.stet has the
+exact terms, with an order's reach in reach.stet, the best price and its rounding in pricing.stet,
+and an order's share in rationing.stet and sharing.stet.
 - The lots bought equal the lots sold.
 - Nobody trades at a price worse than their limit, below their minimum or above their quantity.
 - Among the orders that remain, better prices fill completely before worse ones get anything.
-- Among the orders that remain, no price trades more. None that trades as much leaves less demand,
-  and none that ties on both is closer to last week's price. With no price from last week, it's the
-  middle of those that tie, rounded down.
+- Among the orders that remain, no price trades more, and none that trades as much leaves less
+  demand.
+- With no step, or one of 0.01, no price that ties on both is closer to last week's. With no price
+  from last week, it's the middle of those that tie, rounded down.
+- With a step, the price is that one, rounded exactly by the rule in step 5. The fills and the
+  removals are the same as with no step.
 - Each order that remains gets exactly the share that step 3 gives it, down to the odd lots. At one
   limit, an order never gets less than a smaller one, or than a later one of the same size.
 - No order that remains is out of reach.
@@ -221,6 +266,8 @@ These are proved of `Settlement.of` and `Statement.of`, in settlement.stet and s
   always finishes, and never crashes while there's memory and fewer than 2^48 members.
 - Each member's deliveries add up to exactly the lots that its orders traded. No member delivers to
   itself, or both makes and takes deliveries.
+- Rounding doesn't change who delivers how many lots to whom, or in what order. Every delivery has
+  the outcome's price.
 - A delivery's amount is exactly its lots times the auction's price. A statement's amount is the
   price times the lots that the member's orders bought or sold, and buyers pay in all exactly what
   sellers receive.
@@ -251,10 +298,12 @@ Nothing about the command is proved. These are only tested:
 - Two stray quotes can't lose an order: at every pair of cell edges, in drawn files of up to 4.
 - Ids that look alike, as NOTES.md defines it, are refused, and a long id doesn't swell the rest of
   the report: on drawn ids. The same checks of members' names are tested by examples.
+- `--round-to` reaches the report, the deliveries and the statements alike: by examples.
 - Bad rows, the wording of refusals, and the exit codes: by examples.
 
 As a check on the claims themselves, `clear` is compared with a slow model, on drawn auctions of up
-to 250 orders, with quantities and limits up to the largest allowed. test/run.sh runs the built
-command on 100,000 orders, and adds up its report. test/reach.sh runs it on 10,000 that are out of
-reach. test/settle.sh settles a million orders, and adds up each member's deliveries.
-test/library.sh adds the library to a new project, and calls it from there.
+to 250 orders, with quantities and limits up to the largest allowed. Rounding is compared on 10,000
+small auctions. test/run.sh runs the built command on 100,000 orders, and adds up its report, and
+rounds the price of as many. test/reach.sh runs it on 10,000 that are out of reach. test/settle.sh
+settles a million orders, and adds up each member's deliveries. test/library.sh adds the library to
+a new project, and calls it from there.

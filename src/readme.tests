@@ -26,3 +26,13 @@ test "a member with two orders gets one delivery" {
   expect settled.deliveries.size == 1 and settled.deliveries[0].lots == 10
   expect Statement.of(settled, "Ann")?.balance is some(:pays(amount)) and "{amount}" == "65.00"
 }
+
+test "the price is rounded to a step" {
+  submitted = [
+    Order { id: "Ann", side: :buy, quantity: 10, limit: 12.00 },
+    Order { id: "Mill", side: :sell, quantity: 10, limit: 11.47 },
+  ]
+
+  expect auction.clear(submitted, last_price: none).trade?.price == 11.73
+  expect auction.clear(submitted, last_price: none, round_to: 0.05).trade?.price == 11.75
+}
