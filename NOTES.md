@@ -67,7 +67,7 @@
 - A removed order never comes back, even if later removals would have made room for it.
 - The price needn't be anybody's limit. It can be one cent above the best bid that gets nothing.
 - A price that can't be rounded is printed like any other, with no warning.
-- Zero is a multiple of every step, so a price can round to 0.00 if the sellers' limits allow it.
+- Zero is a multiple of every step, so a price can round to 0.00 if the limits allow it.
 - One run is one auction of one material. Nothing is saved, so last week's price has to be given.
 - Ids are compared exactly, so `Ann` and `ann` are two orders. So are members' names, in the file
   and after `--statement`.
