@@ -227,39 +227,40 @@ earliest order that traded. A minimum applies to an order's fill, so one deliver
 Settling a million orders, each from its own member, took 5 s and 650 MB.
 
 ## What's proved, and what's tested
-These are proved of `auction.clear`, for any orders and any step. src/auction/rules.stet has the
-exact terms, with an order's reach in reach.stet, the best price and its rounding in pricing.stet,
-and an order's share in rationing.stet and sharing.stet.
+These are proved of `auction.clear`, for any orders, with or without rounding. Names such as
+Rationing refer to "How it clears". src/auction/rules.stet has the exact terms, with an order's
+reach in reach.stet, the best price and its rounding in pricing.stet, and an order's share in
+rationing.stet and sharing.stet.
 - The lots bought equal the lots sold.
 - Nobody trades at a price worse than their limit, below their minimum or above their quantity.
 - Among the orders that remain, better prices fill completely before worse ones get anything.
 - Among the orders that remain, no price trades more, and none that trades as much leaves less
   demand.
-- With no step, or one of 0.01, no price that ties on both is closer to last week's. With no price
-  from last week, it's the middle of those that tie, rounded down.
-- With a step, the price is that one, rounded exactly by the rule in step 5. The fills and the
-  removals are the same as with no step.
-- Each order that remains gets exactly the share that step 3 gives it, down to the odd lots. At one
-  limit, an order never gets less than a smaller one, or than a later one of the same size.
+- Before rounding, the price is the closest to last week's of those that tie on both. With no price
+  from last week, it's the middle of them, rounded down.
+- Rounding moves that price to the nearest multiple that trades as much and leaves as little demand,
+  or the lower of two that are as near. If there's none, the price stays. The fills and the removals
+  never change.
+- Each order that remains gets exactly the share that Rationing gives it, down to the odd lots. At
+  one limit, an order never gets less than a smaller one, or than a later one of the same size.
 - No order that remains is out of reach.
 - No member both buys and sells, so none trades with itself.
 - Adding an order whose minimum is above the lots within its reach, anywhere in the list, changes
   neither the price nor the lots that anybody trades, so long as the orders aren't then refused. It
   can change which of the orders that don't trade are listed as removed, and their figures.
-- If any of the orders that the earlier removals left is out of reach, the next removal is the one
-  that step 1 calls for, with its own limit and the lots that were within its reach just then.
-- Every other removal comes from a real try, at the orders that were left. Its price is the
-  one that step 2 gives for them, and what it was offered is its share by step 3, which is above
-  zero and below its minimum. No short order on either side had a larger minimum, or the same
-  minimum and a later time.
+- While any order is out of reach, the next to be removed is the one that Reach calls for. It's
+  listed with its own limit, and the lots that were within its reach just then.
+- Any other order is removed only because its share was above zero and below its minimum. Of the
+  orders that were short just then, on either side, it had the largest minimum, or was the latest of
+  those that tie. It's listed with the price and the share that the rules gave at that point.
 - An order is only removed if, at its own limit and among the orders that were left, its side wanted
   to trade more lots than the other side did.
 - Every order is listed exactly once, as remaining or removed. Each side is listed with the best
   limit first, and equal limits in the order that they were submitted.
-- It always finishes, and never crashes while there's memory. It refuses orders if and only if two
-  have the same id, one side's lots add up to more than 2^63 - 1, or a member has a bid at or above
-  one of its own asks. That last reason is only given if there's no other. The id, the side, or the
-  member and two orders that a refusal names are at fault.
+- It always finishes, and never crashes while there's memory.
+- It refuses orders if and only if two have the same id, one side's lots add up to more than
+  2^63 - 1, or a member has a bid at or above one of its own asks. That last reason is only given if
+  there's no other. Whatever a refusal names is at fault.
 
 These are proved of `Settlement.of` and `Statement.of`, in settlement.stet and statements.stet.
 - A settlement has the outcome that `clear` gives, and is refused just when `clear` refuses. It
@@ -271,14 +272,21 @@ These are proved of `Settlement.of` and `Statement.of`, in settlement.stet and s
 - A delivery's amount is exactly its lots times the auction's price. A statement's amount is the
   price times the lots that the member's orders bought or sold, and buyers pay in all exactly what
   sellers receive.
-- A member has a statement if and only if it has an order. It has the price, the total traded, the
-  member's own orders with their fills and removals, earliest first, and its own deliveries.
-- Two weeks that agree on those, with the deliveries in the same order, give the same statement.
+- A member has a statement if and only if it has an order. The statement has the price, the total
+  traded, the member's own deliveries, and its own orders, earliest first, each with its fill or
+  marked as removed.
+- A statement gives away nothing else: two weeks that agree on those things, with the deliveries in
+  the same order, give the same statement.
 
-The proofs start at the list of orders, end at the values that the library returns, and rely on
-the claims of Stet's standard library. They don't say that the removals leave the most that could
-trade, which isn't always so. An `Order`'s own limits, such as a minimum that's no more than its
-quantity, are checked at run time wherever the compiler can't prove them.
+What the proofs leave out:
+- They take a member to be an exact name. Two spellings of a name are two members, which can trade
+  with each other and get separate statements. The command refuses some spellings that look alike,
+  but not all of them (see REVIEWS.md).
+- They don't say that the removals leave the most that could trade, which isn't always so.
+- They start at the list of orders, end at the values that the library returns, and rely on the
+  claims of Stet's standard library.
+- An `Order`'s own rules, such as a minimum that's no more than its quantity, are checked at run
+  time wherever the compiler can't prove them.
 
 These parts of the library are only tested:
 - Who is paired with whom, and in what order: against a slow model, on 3,000 drawn lists of amounts
