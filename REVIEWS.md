@@ -60,3 +60,64 @@ each could hurt somebody.
 Two smaller things aren't in the notes. A file that's cut short in its last cell is accepted, so a
 last limit of `12.50` that's cut to `1` is an ask of 1.00. And `--round-to` and `--last-price` accept
 `1e1` as 10.00, though a limit that's written so is refused.
+
+## 2027-01-07, at a4ba2c6
+
+A second look at the same code, where the review above didn't go. **No new bug was found.** Its bug
+is still there, and takes in more characters than it lists.
+
+### What was tried
+- Options that are empty, repeated or misspelled, such as `--statement ""`, and members with names
+  such as `null`, `-h` and `007`. None made `--statement` print the secretary's report.
+- Every Unicode character inside a name, through the report and the deliveries, and 2,177 letters
+  against their decomposed spellings. 20,000 damaged files, with no panic and no order lost.
+- 12,321 pairs of lots and prices around powers of two and ten, 3,000 spellings of `--last-price`,
+  and numbers as spreadsheets write them. Each was exact or refused.
+- Pairing in three weeks of 100,000 to 200,000 orders, two of them full of ties, against a separate
+  model. It agreed, and so did the released build.
+- Names of a million accents, joiners or quotes, a million columns, and a statement with 500,000
+  deliveries. Each took under 2 s.
+- Closed streams, slow non-blocking pipes, other encodings and line ends, README.md's commands, and
+  the given cases.
+
+### More of the bug above
+The look-alike check also misses all nine of U+202A to U+202E and U+2066 to U+2069, and every control
+character that isn't a space. It tells a tab or U+2028 inside a name from a space, too.
+
+    $ printf 'id,member,side,quantity,limit\na,Ann,buy,10,12\nb,Ann\177,sell,10,5\n' |
+        tmp/main --deliveries
+
+**Right answer:** exit 1, as above, since the deliveries show the two names alike.
+
+**What it did:** exit 0, and a delivery that reads `Ann,Ann,10,8.50,85.00`.
+
+### For the owner to decide
+These go on from the list above. Each was run, and each follows the rules as they're written.
+
+8. **Nothing may trade though two orders match exactly,** since a removed order never comes back.
+   Take all-or-nothing bids of 4 and 6 at 12.00, and all-or-nothing asks of 7 at 5.00 and 4 at 8.00.
+   The ask of 4 is removed, then the bid of 6, and then the ask of 7. The bid of 4 is left unfilled,
+   though it and the ask of 4 trade when they're alone.
+9. **A glut doesn't lower the price.** Ann bids 12.00 for 10, Mill asks 5.00 for 10, and last week's
+   price is 11.00. Add an ask of 1,000 at 6.00, and Ann still pays 11.00, while those go unsold. One
+   unfilled bid does raise the price (item 2), so the rule favors sellers.
+10. **The price can give away a sealed bid.** With the same two, and last week's price at 7.00, add a
+    bid of 11.37 that gets nothing. Mill's statement says 11.38. It sold every lot that traded, so it
+    can work out that the best losing bid was exactly 11.37.
+11. **Two stray quotes can still swallow an order, across a line that ends in a lone CR.** This exits
+    with 0, takes Ann's bid as part of an id, and sells to the lower bid at 7.00:
+
+        $ printf 'id,side,quantity,limit\n"Ann,buy,10,12.00\rPipe 3",buy,10,9.00\nMill,sell,10,5.00\n' |
+            tmp/main
+
+    With LF or CRLF there, or without the quotes, it's refused. It isn't counted as a bug, since the
+    tests allow a CR in a quoted name on purpose, and it takes a file with mixed line ends.
+12. **A Hebrew or Arabic name can mirror its row,** in a viewer that lays out such text, as mail
+    programs do. Laid out by FriBidi, a delivery from `שלום` under `From  Lots  Amount` reads
+    `340.00  40` and then the name. In the report, its fill comes first and its limit fourth. The
+    bytes are in the right order.
+13. **One absurd order gets the week refused, and isn't named.** A bid at 0.01 for
+    9223372036854775800 lots, beside one for 10, gives only "the buy orders add up to more than…".
+14. **Every member's statement takes a pass over the week.** From the library, all the statements for
+    100,000 members with one order each took 69 s.
+15. **Similar letters make two members.** `Ann` trades with an `Ann` whose A is Cyrillic.
