@@ -12,6 +12,7 @@ import ./spreadsheets { two_places }
 const week: [u8] = embed "../examples/week.csv"
 const members: [u8] = embed "../examples/members.csv"
 const header = "id,side,quantity,limit\n"
+const member_header = "id,member,side,quantity,limit\n"
 const full_header = "id,member,side,quantity,limit,minimum\n"
 
 fn with_tool(scene: fn()) {
@@ -543,6 +544,21 @@ test "the report can't have two fills under one name, or one under no name" with
     expect run_command("", input: "{header}Ann,buy,5,1\nAnn\u{200e},buy,5,1\ns,sell,10,1\n")
       == refusal(1, "id: looks the same as line 2's, on line 3")
     expect run_command("", input: "{header}\u{200e},buy,5,1\ns,sell,10,1\n")
+      == refusal(1, "id: can't be blank, on line 2")
+  })
+}
+
+test "an invisible character can't keep an order off its member's statement" with scenarios {
+  rows = "A1,Ann,buy,10,12.00\nA2,Ann\u{202c},buy,5,12.00\nM1,Mill,sell,15,5.00\n"
+  with_tool(() => {
+    expect run_command("--statement Ann", input: member_header + rows)
+      == refusal(1, "member: looks the same as line 2's, on line 3")
+  })
+}
+
+test "a blank Braille cell isn't an id" with scenarios {
+  with_tool(() => {
+    expect run_command("", input: "{header}\u{2800},buy,10,12.00\nMill,sell,10,5.00\n")
       == refusal(1, "id: can't be blank, on line 2")
   })
 }
