@@ -88,6 +88,111 @@ test "members that look the same are refused, even if one is taken from an id" {
     == "member: looks the same as line 2's, on line 3"
 }
 
+// The characters that show as nothing: the controls that aren't spaces, Unicode's default ignorable
+// code points, and the format controls for annotations and hieroglyphs.
+const invisible: [(Int, Int)] = [
+  (0, 8),
+  (0xe, 0x1f),
+  (0x7f, 0x84),
+  (0x86, 0x9f),
+  (0xad, 0xad),
+  (0x34f, 0x34f),
+  (0x61c, 0x61c),
+  (0x115f, 0x1160),
+  (0x17b4, 0x17b5),
+  (0x180b, 0x180f),
+  (0x200b, 0x200f),
+  (0x202a, 0x202e),
+  (0x2060, 0x206f),
+  (0x3164, 0x3164),
+  (0xfe00, 0xfe0f),
+  (0xfeff, 0xfeff),
+  (0xffa0, 0xffa0),
+  (0xfff0, 0xfffb),
+  (0x13430, 0x1343f),
+  (0x1bca0, 0x1bca3),
+  (0x1d173, 0x1d17a),
+  (0xe0000, 0xe0fff),
+]
+
+// The characters that show as a space, apart from the plain one and the line ends.
+const spaces: [(Int, Int)] = [
+  (9, 9),
+  (0xb, 0xc),
+  (0x85, 0x85),
+  (0xa0, 0xa0),
+  (0x1680, 0x1680),
+  (0x2000, 0x200a),
+  (0x2028, 0x2029),
+  (0x202f, 0x202f),
+  (0x205f, 0x205f),
+  (0x2800, 0x2800),
+  (0x3000, 0x3000),
+]
+
+fn chars_in(ranges: [(Int, Int)]) -> List<Char> {
+  ranges.flat_map(((low, high)) => {
+    List.filled_by(high - low + 1, at => low + at).filter_map(code => Char.of(u32(code)))
+  })
+}
+
+// What's said of a file that has these two names in a column, on lines 2 and 3.
+fn complaint_about(column: Str, first: Str, second: Str) -> Text {
+  complaint(
+    if column == "id" {
+      "{header}{first},buy,5,1,\n{second},buy,5,1,\n"
+    } else {
+      "{member_header}x,{first},buy,5,1\ny,{second},buy,5,1\n"
+    }
+  )
+}
+
+test "no invisible character makes a name, or tells two apart" {
+  column = each("id", "member")
+  for c in chars_in(invisible) {
+    expect complaint_about(column, "Ann", "{c} {c}") == "{column}: can't be blank, on line 3"
+    for other in ["{c} Zo\u{eb}", "Zoe{c}\u{308}", "Zo\u{eb}{c}"] {
+      expect complaint_about(column, "Zo\u{eb}", other)
+        == "{column}: looks the same as line 2's, on line 3"
+    }
+  }
+}
+
+test "no kind of space makes a name, or differs from a plain one" {
+  column = each("id", "member")
+  for c in chars_in(spaces) {
+    expect complaint_about(column, "Ann", "\u{200b}{c}\u{200b}")
+      == "{column}: can't be blank, on line 3"
+    expect complaint_about(column, "A B", "A{c}B{c}")
+      == "{column}: looks the same as line 2's, on line 3"
+    expect complaint_about(column, "AB", "A{c}B") == "accepted"
+  }
+}
+
+test "any other character tells two ids apart" {
+  left_out = Set.of(chars_in(invisible) + chars_in(spaces) + ['\n', '\r', ',', '"'])
+  ids = chars_in([(0, 0x1_ffff)])
+    .filter(c => not left_out.has(c))
+    .map(c => "1{c}2")
+    .filter(id => id == unicode.nfc(id))
+  expect complaint("{header}12,buy,5,1,\n{ids.map(id => "{id},buy,5,1,\n").join("")}") == "accepted"
+}
+
+test "two names that are printed alike are refused, whatever U+FFFD stands for in each" {
+  column = each("id", "member")
+  replaced = chars_in([(0, 0x206f), (0xfffd, 0xfffd), (0x10_fe00, 0x10_ffff)]).filter(c => {
+    c is not '\n' | '\r' and unicode.format_table([["{c}"]], []) == "\u{fffd}\n"
+  })
+
+  expect replaced.size > 70
+  for c in replaced {
+    for other in ['\t', '\u{1}', '\u{fffd}'].filter(each => each != c) {
+      expect complaint_about(column, "a{c}b", "a{other}\u{200b}b")
+        == "{column}: looks the same as line 2's, on line 3"
+    }
+  }
+}
+
 test "a member may be repeated, or look like the id of another member's order" {
   rows = "Ann,Bob,buy,5,1\nb,Bob,buy,5,1\nc,Ann\u{200b},buy,5,1\nd,bob,buy,5,1\n"
   expect complaint(member_header + rows) == "accepted"
