@@ -76,9 +76,14 @@
 - The report and the statements show a control character in an id or a name as U+FFFD, and leave out
   direction marks. `--deliveries` changes nothing in a name, even one that a spreadsheet would run
   as a formula.
-- The command refuses an id that would show as nothing, and two that would show alike because they
-  differ only in invisible characters, in which space or control character they use, or in how an
-  accent is encoded. It doesn't catch similar letters, such as a Latin and a Cyrillic A.
+- The command refuses two ids that differ only in invisible characters, in which space they use, or
+  in how an accent is encoded, and one with nothing but invisible characters and spaces. It doesn't
+  catch similar letters, such as a Latin and a Cyrillic A.
+- The invisible characters are Unicode's default ignorable ones, which include the direction
+  controls, any control character that isn't a space, U+FFF9 to U+FFFB, and U+13430 to U+1343F. The
+  spaces are Unicode's, which include a tab and a line separator, and U+2800.
+- It also refuses two ids that the report would print alike, such as one with a tab where the other
+  has an escape, since both become U+FFFD.
 - It checks members' names in the same way, row by row and only against each other. So a name may
   look like the id of another member's order.
 - If the orders are refused, `--statement` exits with 1, whether or not the member is among them.

@@ -507,7 +507,7 @@ test "a name can't add a line to a statement, or pad its other rows" {
 test "one long id doesn't pad every other row" {
   rows = List.filled_by(1000, at => "b{at},buy,1,1\n").join("")
   id = each("x", "\u{1}").repeat(10_000)
-  printed = report_for("{header}{id},buy,1,1\n{rows}", none, round_to: 0.01)
+  printed = report_for("{header}x{id},buy,1,1\n{rows}", none, round_to: 0.01)
   expect printed.size < 100_000
 }
 

@@ -9,7 +9,11 @@ Row is csv.Csv
 
 data Spelling { name: Id, line: Int }
 
+// The first spelling of each name in a column, by what's visible in it and by how it's printed.
+data Spellings { by_key: Map<Text, Spelling> = Map(), by_print: Map<Text, Spelling> = Map() }
+
 const optional_columns: [Str] = ["member", "minimum"]
+const blank_braille_cell: Char = '\u{2800}'
 
 pub type Problem =
   | missing_column(Text)
@@ -44,7 +48,7 @@ pub fn parse(text: Str) -> List<Order> {
 
   options = csv.RecordOptions { allow_missing: optional_columns }
   has_members = reader.names.has("member")
-  var orders = List<Order>(), ids = Map<Text, Spelling>(), members = Map<Text, Spelling>()
+  var orders = List<Order>(), ids = Spellings {}, members = Spellings {}
   while reader.next() {
     row = reader.decode<Row>(options)
     check_name("id", row.id, reader.line, edit ids)
@@ -103,21 +107,45 @@ fn check_header(names: [Text]) {
 
 // A reader has to be able to tell the orders apart, and the members too. An id that's repeated
 // exactly is left for the library to refuse.
-fn check_name(column: Str, name: Id, line: Int, edit first_spellings: Map<Text, Spelling>) {
-  seen = appearance(name)
-  if seen.is_empty() { fail Problem.invisible_name(column, line) }
-  first = first_spellings.get_or_insert(seen, Spelling { name, line })
-  if first.name != name { fail Problem.look_alike_name(column, line, first.line) }
+fn check_name(column: Str, name: Id, line: Int, edit seen: Spellings) {
+  key = appearance(name)
+  if key.is_empty() { fail Problem.invisible_name(column, line) }
+
+  // The report prints each of these as U+FFFD, so names with different keys can look the same
+  // there.
+  if name.chars.any(c => c.is_unsafe_to_print() or c == '\u{fffd}') {
+    printed = appearance(unicode.format_table([[name]], []))
+    check_spelling(column, Spelling { name, line }, printed, edit seen.by_print)
+  }
+
+  check_spelling(column, Spelling { name, line }, key, edit seen.by_key)
 }
 
-// What a person sees of a name when it's printed.
-fn appearance(name: Id) -> Text {
+fn check_spelling(column: Str, spelling: Spelling, key: Str, edit firsts: Map<Text, Spelling>) {
+  first = firsts.get_or_insert(key, spelling)
+  if first.name != spelling.name {
+    fail Problem.look_alike_name(column, spelling.line, first.line)
+  }
+}
+
+// What a person sees of a name.
+fn appearance(name: Str) -> Text {
   var visible = ""
-  for c in unicode.format_table([[name]], []).chars {
-    if not unicode.is_default_ignorable(c) {
-      visible.push_char(if c.is_space() { ' ' } else { c })
+  for c in name.chars {
+    if c.is_space() or c == blank_braille_cell {
+      visible.push(' ')
+    } else if not is_invisible(c) {
+      visible.push_char(c)
     }
   }
 
   unicode.nfc(visible.trim())
+}
+
+// Unicode doesn't count the format controls for annotations and hieroglyphs as ignorable, but they
+// have no shape either.
+fn is_invisible(c: Char) -> Bool {
+  unicode.is_default_ignorable(c)
+    or unicode.category(c) == :control
+    or c is '\u{fff9}'..='\u{fffb}' | '\u{13430}'..='\u{1343f}'
 }

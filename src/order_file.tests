@@ -59,7 +59,7 @@ table Glyph   | usual: Str | other: Str {
   word        | "ab"       | "a\u{ad}b"
   words       | "a b"      | "a\u{a0}b"
   digit       | "1"        | "\u{feff}1"
-  unprintable | "\u{1b}"   | "\u{202e}"
+  unprintable | "e\u{1b}"  | "e\u{202e}"
   broken      | "c\td"     | "c\u{2028}d"
 }
 
