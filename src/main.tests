@@ -563,6 +563,14 @@ test "a blank Braille cell isn't an id" with scenarios {
   })
 }
 
+test "a slip in typing can't make a member trade with itself" with scenarios {
+  rows = "B1,Brook Mill,buy,10,12.00\nB2,brook  mill,sell,10,5.00\n"
+  with_tool(() => {
+    expect run_command("--deliveries", input: member_header + rows)
+      == refusal(1, "member: looks the same as line 2's, on line 3")
+  })
+}
+
 test "bad orders end with 1, and no report" with scenarios {
   with_tool(() => {
     expect run_command("", input: "{header}a,buy,0,1\n")
