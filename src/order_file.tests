@@ -193,6 +193,61 @@ test "two names that are printed alike are refused, whatever U+FFFD stands for i
   }
 }
 
+// Each is one letter as it might be typed, and no other's.
+table Letter | usual: Str | others: [Str] {
+  latin      | "a"        | ["A"]
+  accented   | "\u{e4}"   | ["\u{c4}", "A\u{308}", "a\u{200d}\u{308}"]
+  cyrillic   | "\u{430}"  | ["\u{410}"]
+  greek      | "\u{3c3}"  | ["\u{3a3}", "\u{3c2}"]
+  german     | "\u{df}"   | ["SS", "\u{1e9e}"]
+  turkish    | "i"        | ["I", "\u{130}", "\u{131}"]
+  two_words  | "b c"      | ["B  C", "b\tc", "b \u{7f} c", "B\u{2800}\u{a0}\u{2028}c"]
+  one_word   | "bc"       | ["Bc", "b\u{202c}C"]
+}
+
+test "two spellings of a member are refused exactly if they have the same letters and words" (
+  first: List<Letter>,
+  second: List<Letter>,
+  seed: Int,
+) {
+  var rng = random.new(seed)
+  start = each(Letter.all)
+  a = [start] + first
+  for b in [a, [start] + second, second + [start]] {
+    usual = a.map(letter => letter.usual).join("")
+    other = b.map(letter => draws.one_of(edit rng, letter.others)).join("")
+
+    // Either name may come from the id of an order whose cell is blank.
+    for (one, two) in [
+      ("x,{usual}", "y,{other}"),
+      ("{usual},", "y,{other}"),
+      ("x,{usual}", "{other},"),
+    ] {
+      expect complaint("{member_header}{one},buy,5,1\nz,,buy,5,1\n{two},sell,5,1\n")
+        == if a == b { "member: looks the same as line 2's, on line 4" } else { "accepted" }
+    }
+  }
+}
+
+test "no letter of any alphabet makes another member in its other case" {
+  for c in chars_in([(0, 0x1_ffff)]) {
+    name = "1{c}"
+    for other in [unicode.upper(name), unicode.lower(name), "1{unicode.title_char(c)}"] {
+      if other == name { continue }
+      expect complaint_about("member", name, other)
+        == "member: looks the same as line 2's, on line 3"
+    }
+  }
+}
+
+test "ids that differ in case or spacing are two orders, but can't stand for two members" {
+  (one, two) = each(("a1", "A1"), ("a b", "a  b"))
+  expect complaint_about("id", one, two) == "accepted"
+  expect complaint("{member_header}{one},Ann,buy,5,1\n{two},Ann,buy,5,1\n") == "accepted"
+  expect complaint("{member_header}{one},,buy,5,1\n{two},,buy,5,1\n")
+    == "member: looks the same as line 2's, on line 3"
+}
+
 test "a member may be repeated, or look like the id of another member's order" {
   rows = "Ann,Bob,buy,5,1\nb,Bob,buy,5,1\nc,Ann\u{200b},buy,5,1\nd,bob,buy,5,1\n"
   expect complaint(member_header + rows) == "accepted"
