@@ -1,6 +1,9 @@
 # Notes
 
 ## Open questions about the spec
+- Are Turkish `ı` and `i` the same letter in a member's name? `I` is the capital of `i` in English and
+  of `ı` in Turkish, where `i` has `İ`. So that rule 22 holds in both, all four count as one. The
+  cost is that `Kır` and `Kir` can't be two members.
 - What should `--round-to` do when the nearest multiple is past the limit of an order that trades?
   With a bid of 11.74, an ask of 11.72 and a step of 0.05, it's 11.75, which breaks rule 2. The rule
   is kept: the price goes to the multiple on its other side if that's allowed, or else isn't rounded
@@ -51,6 +54,8 @@
     delivers to whom.
 21. The report, the deliveries and every statement give the same price, and every amount is worked
     out from it.
+22. In a file with a `member` column, two spellings that differ only in invisible characters, in
+    spacing or in letter case never become two members. The file is refused.
 
 ## Other rules that a user would notice
 - Leftover demand is unfilled buy lots alone. So a shortage can push the price up from last week's,
@@ -69,8 +74,8 @@
 - A price that can't be rounded is printed like any other, with no warning.
 - Zero is a multiple of every step, so a price can round to 0.00 if the limits allow it.
 - One run is one auction of one material. Nothing is saved, so last week's price has to be given.
-- Ids are compared exactly, so `Ann` and `ann` are two orders. So are members' names, in the file
-  and after `--statement`.
+- The ids `a1` and `A1` are two orders, as are two that differ in how many spaces they have. In a
+  file with no `member` column, they're two members as well.
 - An order with no member belongs to the member that's named like its id, along with any orders that
   name that member.
 - The report and the statements show a control character in an id or a name as U+FFFD, and leave out
@@ -84,8 +89,9 @@
   spaces are Unicode's, which include a tab and a line separator, and U+2800.
 - It also refuses two ids that the report would print alike, such as one with a tab where the other
   has an escape, since both become U+FFFD.
-- It checks members' names in the same way, row by row and only against each other. So a name may
-  look like the id of another member's order.
+- It checks members' names in those ways and for rule 22, row by row and only against each other. So
+  a name may look like the id of another member's order.
+- Names that can have the same capitals differ only in case, so `ß` matches `ss`. Accents count.
 - If the orders are refused, `--statement` exits with 1, whether or not the member is among them.
 - At a price of 0.00, a member with deliveries still "Pays 0.00." or "Receives 0.00."
 - One bad row refuses the whole file, since leaving an order out could change everybody's price.

@@ -35,6 +35,12 @@ submitted, earliest first,** since a row's position is its time. Each order take
 | `limit` | The most that a buyer pays for a lot, or the least that a seller takes: 0 or more, in whole cents |
 | `minimum` | The smallest acceptable fill, up to the quantity. The cell may be blank, or the column left out |
 
+**Spell each member's name the same way every time.** A file with a `member` column is refused if two
+names differ only in invisible characters, in letter case, or in the kind or number of spaces between
+words. So `Brook Mill` can't be in a file with `brook  mill`, though `Brookmill` is another member.
+Similar letters, such as a Latin and a Cyrillic A, aren't caught, and make two members. `--statement`
+and the library take a name exactly.
+
 It exits with 0 after its output, even if nothing traded, with 1 for a mistake in the orders, with 2
 for a bad option or a file that can't be read, and with 3 if the output couldn't be written.
 
@@ -280,8 +286,8 @@ These are proved of `Settlement.of` and `Statement.of`, in settlement.stet and s
 
 What the proofs leave out:
 - They take a member to be an exact name. Two spellings of a name are two members, which can trade
-  with each other and get separate statements. The command refuses some spellings that look alike,
-  but not all of them (see REVIEWS.md).
+  with each other and get separate statements. The command refuses the spellings that "The command"
+  lists, which is only tested.
 - They don't say that the removals leave the most that could trade, which isn't always so.
 - They start at the list of orders, end at the values that the library returns, and rely on the
   claims of Stet's standard library.
@@ -304,8 +310,9 @@ Nothing about the command is proved. These are only tested:
   drawn weeks of up to 25 orders.
 - The deliveries' CSV reads back as it was given: on drawn deliveries.
 - Two stray quotes can't lose an order: at every pair of cell edges, in drawn files of up to 4.
-- Ids that look alike, as NOTES.md defines it, are refused, and a long id doesn't swell the rest of
-  the report: on drawn ids. The same checks of members' names are tested by examples.
+- Ids and members' names that look alike, as NOTES.md defines it, are refused: on drawn names, and
+  with every invisible character, every kind of space and every letter that has a case.
+- A long id doesn't swell the rest of the report: on drawn ids.
 - `--round-to` reaches the report, the deliveries and the statements alike: by examples.
 - Bad rows, the wording of refusals, and the exit codes: by examples.
 

@@ -9,7 +9,7 @@ Row is csv.Csv
 
 data Spelling { name: Id, line: Int }
 
-// The first spelling of each name in a column, by what's visible in it and by how it's printed.
+// The first spelling of each name in a column, by the column's key and by how it's printed.
 data Spellings { by_key: Map<Text, Spelling> = Map(), by_print: Map<Text, Spelling> = Map() }
 
 const optional_columns: [Str] = ["member", "minimum"]
@@ -51,7 +51,7 @@ pub fn parse(text: Str) -> List<Order> {
   var orders = List<Order>(), ids = Spellings {}, members = Spellings {}
   while reader.next() {
     row = reader.decode<Row>(options)
-    check_name("id", row.id, reader.line, edit ids)
+    check_name("id", row.id, appearance(row.id), reader.line, edit ids)
     minimum = row.minimum else 1
     if minimum > row.quantity { fail Problem.minimum_above_quantity(reader.line) }
     order = Order {
@@ -63,9 +63,9 @@ pub fn parse(text: Str) -> List<Order> {
       member: row.member.map(name => Box.of(name)),
     }
 
-    // Without that column, the members are the ids, which have been checked.
+    // Without that column, each id is a member of its own, whatever its case and spacing.
     if has_members {
-      check_name("member", order.owner(), reader.line, edit members)
+      check_name("member", order.owner(), member_key(order.owner()), reader.line, edit members)
     }
 
     orders.push(order)
@@ -107,8 +107,7 @@ fn check_header(names: [Text]) {
 
 // A reader has to be able to tell the orders apart, and the members too. An id that's repeated
 // exactly is left for the library to refuse.
-fn check_name(column: Str, name: Id, line: Int, edit seen: Spellings) {
-  key = appearance(name)
+fn check_name(column: Str, name: Id, key: Str, line: Int, edit seen: Spellings) {
   if key.is_empty() { fail Problem.invisible_name(column, line) }
 
   // The report prints each of these as U+FFFD, so names with different keys can look the same
@@ -126,6 +125,15 @@ fn check_spelling(column: Str, spelling: Spelling, key: Str, edit firsts: Map<Te
   if first.name != spelling.name {
     fail Problem.look_alike_name(column, spelling.line, first.line)
   }
+}
+
+// What's left of a member's name without its letter case, and with one space between its words.
+fn member_key(name: Str) -> Text {
+  folded = unicode.name_key(unicode.words(appearance(name)).join(" "))
+  if folded.is_ascii() { return folded }
+
+  // Turkish pairs I with a dotless i, and i with a dotted I, so all four have to be one letter.
+  unicode.nfd(folded).replace("\u{131}", "i").replace("i\u{307}", "i")
 }
 
 // What a person sees of a name.

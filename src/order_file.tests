@@ -249,7 +249,7 @@ test "ids that differ in case or spacing are two orders, but can't stand for two
 }
 
 test "a member may be repeated, or look like the id of another member's order" {
-  rows = "Ann,Bob,buy,5,1\nb,Bob,buy,5,1\nc,Ann\u{200b},buy,5,1\nd,bob,buy,5,1\n"
+  rows = "Ann,Bob,buy,5,1\nb,Bob,buy,5,1\nc,Ann\u{200b},buy,5,1\nd,Bobb,buy,5,1\n"
   expect complaint(member_header + rows) == "accepted"
 }
 
