@@ -571,6 +571,14 @@ test "a slip in typing can't make a member trade with itself" with scenarios {
   })
 }
 
+test "two stray quotes can't swallow an order whose line ends in a lone CR" with scenarios {
+  rows = "\"Ann,buy,10,12.00\rPipe 3\",buy,10,9.00\nMill,sell,10,5.00\n"
+  with_tool(() => {
+    expect run_command("", input: header + rows)
+      == refusal(1, "a quote is still open at the end of the line, on line 2")
+  })
+}
+
 test "bad orders end with 1, and no report" with scenarios {
   with_tool(() => {
     expect run_command("", input: "{header}a,buy,0,1\n")
