@@ -290,18 +290,47 @@ test "a quote that's left open can't swallow the orders after it" {
   expect complaint(header + rows) == "a quote is still open at the end of the line, on line 2"
 }
 
-test "wherever two stray quotes fall, the file is refused or no order is lost" {
-  var rng = random.new(each(0..20))
-  orders = draws.auction(edit rng, most_orders: 4).orders
-  text = spreadsheets.write(edit rng, orders)
+// Puts two quotes at each pair of cell edges. The file has to be refused, or keep all of its
+// orders.
+fn check_stray_quotes(text: Str, order_count: Int) {
   cell_edges = List
     .filled_by(text.size, at => at)
-    .filter(at => at == 0 or text[at - 1] is ',' | '\n' or text[at] is ',' | '\r' | '\n')
+    .filter(at => at == 0 or text[at - 1] is ',' | '\r' | '\n' or text[at] is ',' | '\r' | '\n')
 
   for nth, start in cell_edges {
     for end in cell_edges[nth..] {
       found = parse("{text[..start]}\"{text[start..end]}\"{text[end..]}") catch _ { continue }
-      expect found.size == orders.size
+      expect found.size == order_count
+    }
+  }
+}
+
+test "wherever two stray quotes fall, the file is refused or no order is lost" {
+  var rng = random.new(each(0..20))
+  orders = draws.auction(edit rng, most_orders: 4).orders
+  text = spreadsheets.write(edit rng, orders)
+  check_stray_quotes(text, orders.size)
+
+  // Any one line may end in another way.
+  lines = text.lines()
+  for at in 1..lines.size {
+    for line_end in ["\n", "\r\n", "\r", "\r\r", "\n\r", "\r\r\n"] {
+      check_stray_quotes("{lines[..at].join("\n")}{line_end}{lines[at..].join("\n")}", orders.size)
+    }
+  }
+}
+
+test "no quoted cell may hold a line end, even at its edge, in the header or in a blank row" {
+  line_end = each("\n", "\r\n", "\r")
+  rows = [["id", "member", "side", "quantity", "limit"], ["a", "Ann", "buy", "5", "1"], [""; 5]]
+  for line, row in rows {
+    for column, cell in row {
+      for cut in 0..=cell.size {
+        var cells = rows.map(each => each.map(text => "{text}"))
+        cells[line][column] = "\"{cell[..cut]}{line_end}{cell[cut..]}\""
+        expect complaint(cells.map(each => each.join(",")).join("\r\n"))
+          == "a quote is still open at the end of the line, on line {line + 1}"
+      }
     }
   }
 }
