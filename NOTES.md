@@ -56,6 +56,8 @@
     out from it.
 22. In a file with a `member` column, two spellings that differ only in invisible characters, in
     spacing or in letter case never become two members. The file is refused.
+23. Stray quotes never lose an order, whether the lines end in LF, CRLF or a lone CR. No cell may
+    hold a CR or an LF, even in quotes.
 
 ## Other rules that a user would notice
 - Leftover demand is unfilled buy lots alone. So a shortage can push the price up from last week's,
@@ -95,7 +97,8 @@
 - If the orders are refused, `--statement` exits with 1, whether or not the member is among them.
 - At a price of 0.00, a member with deliveries still "Pays 0.00." or "Receives 0.00."
 - One bad row refuses the whole file, since leaving an order out could change everybody's price.
-- A cell can't run onto the next line, even in quotes, so that stray quotes can't swallow orders.
+- Only LF and CRLF end a line. A lone CR outside quotes is refused with a message of its own, unless
+  it's at the very end of the file. A line separator, U+2028, is a space and not a line end.
 - An unknown column is refused, so that a misspelled `minimum` isn't ignored.
 - Headings may be in any order and any case. Spaces around a cell, and blank rows, are ignored.
   That includes no-break and other Unicode spaces, though outside a cell's quotes those are refused.

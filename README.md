@@ -309,7 +309,8 @@ Nothing about the command is proved. These are only tested:
 - A statement's page has its member's orders and deliveries, and nothing else: cell by cell, on
   drawn weeks of up to 25 orders.
 - The deliveries' CSV reads back as it was given: on drawn deliveries.
-- Two stray quotes can't lose an order: at every pair of cell edges, in drawn files of up to 4.
+- Two stray quotes can't lose an order: at every pair of cell edges, in drawn files of up to 4, with
+  any one line ending in a lone CR or another mix of CR and LF.
 - Ids and members' names that look alike, as NOTES.md defines it, are refused: on drawn names, and
   with every invisible character, every kind of space and every letter that has a case.
 - A long id doesn't swell the rest of the report: on drawn ids.

@@ -498,8 +498,9 @@ test "a statement has its member's orders and deliveries, and nothing else" (see
 
 test "a name can't add a line to a statement, or pad its other rows" {
   long = "x".repeat(10_000)
-  input = "{header}\"a\rb\u{200e}\",buy,3,2\n\"c\rd\",sell,2,2\n{long},sell,1,2\n"
-  printed = output_for(input, Options { file: none, last_price: none, statement: "a\rb\u{200e}" })
+  input = "{header}\"a\u{b}b\u{200e}\",buy,3,2\n\"c\u{2028}d\",sell,2,2\n{long},sell,1,2\n"
+  printed =
+    output_for(input, Options { file: none, last_price: none, statement: "a\u{b}b\u{200e}" })
   expect printed.starts_with("Statement for a\u{fffd}b\n")
   expect printed.contains("\nc\u{fffd}d      2    4.00\n{long}  1  2.00\n")
 }
@@ -534,7 +535,8 @@ test "a week with no trade isn't an error" with scenarios {
 
 test "an id can't add a line to the report" with scenarios {
   with_tool(() => {
-    lines = run_command("", input: "{header}\"a\rb\",buy,1,2\n").stdout
+    line_break = each("\u{b}", "\u{c}", "\u{85}", "\u{2028}", "\u{2029}")
+    lines = run_command("", input: "{header}\"a{line_break}b\",buy,1,2\n").stdout
     expect lines.lines().size == 4 and lines.contains("a\u{fffd}b")
   })
 }

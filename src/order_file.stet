@@ -82,7 +82,10 @@ fn tidy(text: Str) -> Text {
   var reader = csv.reader_with_blank_lines(repaired, ','), tidied = ""
   while reader.next() {
     // CSV allows this, but two stray quotes would then turn the orders between them into an id.
-    if reader.row.any(cell => cell.has('\n')) { fail Problem.open_quote(reader.line) }
+    if reader.row.any(cell => cell.has('\n') or cell.has('\r')) {
+      fail Problem.open_quote(reader.line)
+    }
+
     if reader.row.all(cell => cell.is_blank()) {
       tidied.push('\n')
     } else {
