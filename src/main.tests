@@ -134,6 +134,35 @@ test "if nothing traded, the deliveries are only a header" with scenarios {
   })
 }
 
+test "the deliveries are refused if a name in them is a formula" with scenarios {
+  rows = "A1,=1+1,buy,10,12.00\nM1,Mill,sell,10,5.00\n"
+  with_tool(() => {
+    expect run_command("--deliveries", input: member_header + rows)
+      == refusal(1, "--deliveries: a spreadsheet would run the name =1+1 as a formula")
+  })
+}
+
+test "a member with no delivery may be named like a formula" with scenarios {
+  rows = [
+    "id,member,side,quantity,limit,minimum",
+    "a1,Ann,buy,6,12.00,",
+    "A1,Ann,buy,4,12.00,",
+    "m1,Brook Mill,sell,7,5.00,",
+    "m2,Brookmill,sell,3,5.00,",
+    "x1,=Idle,sell,5,13.00,",
+  ]
+  expected = """
+    seller,buyer,lots,price,amount
+    Brook Mill,Ann,7,8.50,59.50
+    Brookmill,Ann,3,8.50,25.50
+
+    """
+  with_tool(() => {
+    expect run_command("--deliveries", input: "{rows.join("\r\n")}\r\n")
+      == CommandResult { stdout: expected }
+  })
+}
+
 test "a buyer's statement has its own orders, and who delivers to it" with scenarios {
   expected = """
     Statement for Ashby
