@@ -1,5 +1,6 @@
 // These tests run the real main on a simulated machine.
 import auction { Outcome, Removal }
+import csv
 import random
 import tasks
 import auction/amounts { Amount }
@@ -523,6 +524,42 @@ test "a statement has its member's orders and deliveries, and nothing else" (see
     printed = output_for(input, Options { file: none, last_price, statement: member })
     expect unaligned(printed) == expected_statement(member, own_orders, settled.outcome, own)
   }
+}
+
+test "the deliveries are written unless a cell would be a formula, and other pages always are"
+    with scenarios {
+  set_time_limit(120s)
+  starts = ["=", "+", "-", "@", "=\"a\",", "a=", "'=", "#", "", "", "", "", "", ""]
+  with_tool(() => {
+    var rng = random.new(1), kinds = Map<Text, Int>()
+    for _ in 0..300 {
+      Auction { orders: drawn, .. } = draws.auction(edit rng, most_orders: 8)
+      orders = drawn.map(order => {
+        name = draws.one_of(edit rng, starts) + order.id
+        if rng.chance(0.5) { order.for_member(name) } else { Order { ..order, id: name } }
+      })
+
+      input = spreadsheets.write(edit rng, orders)
+      names =
+        Settlement.of(orders, none).deliveries.flat_map(each => [each.seller, each.buyer].list())
+      run = run_command("--deliveries", input)
+      if names.first_where(name => "=+-@".has(name[0])) is some(first) {
+        expect run
+          == refusal(1, "--deliveries: a spreadsheet would run the name {first} as a formula")
+        expect run_command("", input).exit_code == 0
+        expect run_command("--statement='{first}'", input).stdout
+          .starts_with("Statement for {first}\n")
+        kinds.increment(first[..1])
+      } else {
+        rows = csv.rows(run.stdout, ',')
+        expect run.exit_code == 0 and rows[1..].flat_map(row => copy row[..2]) == names
+        expect rows.all(row => row.all(cell => not "=+-@".has(cell[0])))
+        if not names.is_empty() { kinds.increment("written") }
+      }
+    }
+
+    for kind in ["=", "+", "-", "@", "written"] { expect (kinds.get(kind) else 0) >= 5 }
+  })
 }
 
 test "a name can't add a line to a statement, or pad its other rows" {
