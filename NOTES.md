@@ -58,6 +58,7 @@
     spacing or in letter case never become two members. The file is refused.
 23. Stray quotes never lose an order, whether the lines end in LF, CRLF or a lone CR. No cell may
     hold a CR or an LF, even in quotes.
+24. The deliveries never have a name that begins with `=`, `+`, `-` or `@`. They're refused instead.
 
 ## Other rules that a user would notice
 - Leftover demand is unfilled buy lots alone. So a shortage can push the price up from last week's,
@@ -81,8 +82,9 @@
 - An order with no member belongs to the member that's named like its id, along with any orders that
   name that member.
 - The report and the statements show a control character in an id or a name as U+FFFD, and leave out
-  direction marks. `--deliveries` changes nothing in a name, even one that a spreadsheet would run
-  as a formula.
+  direction marks. `--deliveries` changes nothing in a name.
+- A refusal for a formula gives the first such name that would have been written: row by row, and the
+  seller before the buyer.
 - The command refuses two ids that differ only in invisible characters, in which space they use, or
   in how an accent is encoded, and one with nothing but invisible characters and spaces. It doesn't
   catch similar letters, such as a Latin and a Cyrillic A.

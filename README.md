@@ -80,8 +80,10 @@ The report is for the secretary alone, since it shows everybody's limits.
     Removed  Side  Limit  Quantity  Minimum  Offered  At price
     A2       buy   12.00        60       50       22     11.80
 
-The deliveries are CSV for the accounts. Names are written as given, so import them as text, or a
-spreadsheet will run one that starts with `=`.
+The deliveries are CSV for the accounts. Names are written as given. If one of them begins with
+`=`, `+`, `-` or `@`, a spreadsheet would run it as a formula, so the command names it, prints no
+deliveries and exits with 1. A member with no delivery may have such a name, and the report and the
+statements accept it.
 
     $ out/auction examples/members.csv --last-price 11.80 --deliveries
     seller,buyer,lots,price,amount
@@ -308,7 +310,8 @@ Nothing about the command is proved. These are only tested:
   the command on drawn auctions of up to 150 orders. Its alignment is checked on one example.
 - A statement's page has its member's orders and deliveries, and nothing else: cell by cell, on
   drawn weeks of up to 25 orders.
-- The deliveries' CSV reads back as it was given: on drawn deliveries.
+- The deliveries' CSV reads back as it was given, and is refused just when a name in it is a formula:
+  on drawn deliveries, and by running the command on 300 drawn weeks.
 - Two stray quotes can't lose an order: at every pair of cell edges, in drawn files of up to 4, with
   any one line ending in a lone CR or another mix of CR and LF.
 - Ids and members' names that look alike, as NOTES.md defines it, are refused: on drawn names, and
