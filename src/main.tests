@@ -28,6 +28,10 @@ fn refusal(exit_code: u8, message: Str) -> CommandResult {
   CommandResult { exit_code, stderr: "auction: {message}\n" }
 }
 
+fn rounding_warning(step: Str, price: Str) -> Text {
+  "auction: the orders don't allow the nearest multiple of {step}, so the price is {price}\n"
+}
+
 test "the report shows every fill and removal" with scenarios {
   expected = """
     Traded 80 lots at 11.80.
@@ -387,6 +391,46 @@ test "every page has the same price when a limit rules out the nearest multiple"
       page = run_command("{options} --statement {member}", input).stdout
       expect page.contains("\nTraded 10 lots at {price}.\n") and page.ends_with(" {amount}.\n")
     }
+  })
+}
+
+test "a price that can't be rounded comes with a warning" with scenarios {
+  input = "id,side,quantity,limit,minimum\nAnn,buy,10,11.74,\nMill,sell,10,11.72,\n"
+  expected = """
+    Traded 10 lots at 11.73.
+
+    Buyer  Limit  Quantity  Minimum  Filled
+    Ann    11.74        10        -      10
+
+    Seller  Limit  Quantity  Minimum  Filled
+    Mill    11.72        10        -      10
+
+    """
+  with_tool(() => {
+    expect run_command("--round-to 0.05", input)
+      == CommandResult { stdout: expected, stderr: rounding_warning("0.05", "11.73") }
+  })
+}
+
+test "a price that goes to the further multiple comes with a warning" with scenarios {
+  rows = "Ann,buy,100,12.00,\n@Mill,sell,100,5.00,\nLow,buy,1,8.00,\n"
+  input = "id,side,quantity,limit,minimum\n{rows}"
+  expected = """
+    Statement for @Mill
+    Traded 100 lots at 9.00.
+
+    Order  Side  Limit  Quantity  Minimum  Filled
+    @Mill  sell   5.00       100        -     100
+
+    To   Lots  Amount
+    Ann   100  900.00
+
+    Receives 900.00.
+
+    """
+  with_tool(() => {
+    expect run_command("--last-price 7.00 --round-to 1 --statement @Mill", input)
+      == CommandResult { stdout: expected, stderr: rounding_warning("1.00", "9.00") }
   })
 }
 
