@@ -5,7 +5,7 @@ import random
 import tasks
 import auction/amounts { Amount }
 import auction/draws { Auction }
-import auction/orders { Order }
+import auction/orders { Money, Order, Step }
 import auction/settlement { Delivery }
 import server/scenarios { CommandResult, run_command, start_command, write_file }
 import ./spreadsheets { two_places }
@@ -431,6 +431,62 @@ test "a price that goes to the further multiple comes with a warning" with scena
   with_tool(() => {
     expect run_command("--last-price 7.00 --round-to 1 --statement @Mill", input)
       == CommandResult { stdout: expected, stderr: rounding_warning("1.00", "9.00") }
+  })
+}
+
+test "every page warns just when the price isn't the nearest multiple" with scenarios {
+  set_time_limit(120s)
+  option = each("", "--deliveries", "--statement Low")
+  with_tool(() => {
+    var rng = random.new(1), kinds = Map<Text, Int>()
+    for _ in 0..400 {
+      limits = List.filled_by(3, _ => two_places(Money.units(rng.below(16))))
+      input = "{header}Ann,buy,2,{limits[0]}\nMill,sell,2,{limits[1]}\nLow,buy,1,{limits[2]}\n"
+      step: Step = Money.units(rng.between(1, 8))
+      run = run_command("{option} --round-to {step}", input)
+      expect run.exit_code == 0
+
+      orders = orders_in(input)
+      price = auction.clear(orders, none, step).trade?.price else {
+        expect run.stderr == ""
+        kinds.increment("no trade")
+        continue
+      }
+
+      cents = auction.clear(orders, none).trade?.price.units else panic("a step changes no fill")
+      multiples = List.filled_by(17, nth => nth * step.units)
+      is_nearest = multiples.min_by(each => ((each - cents).abs(), each)) == price.units
+      expect run.stderr
+        == if is_nearest { "" } else { rounding_warning(two_places(step), two_places(price)) }
+
+      is_halfway = 2 * (price.units - cents).abs() == step.units
+      kinds.increment("{is_nearest} {price.units % step.units == 0} {is_halfway}")
+    }
+
+    // Beside no trade, the draws reach no multiple, and the nearer and the further one, both from
+    // halfway and from elsewhere.
+    expect kinds.size == 6
+  })
+}
+
+test "a nearest multiple that's above the largest price gets the warning" with scenarios {
+  most = "92233720368547758.07"
+  with_tool(() => {
+    run = run_command(
+      "--round-to 0.10 --last-price {most}",
+      input: "{header}a,buy,1,{most}\ns,sell,1,0\n",
+    )
+    expect run.exit_code == 0 and run.stderr == rounding_warning("0.10", "92233720368547758.00")
+  })
+}
+
+test "a run that fails gives its error, and no warning about rounding" with scenarios {
+  input = "{header}Ann,buy,10,11.74\n-Mill,sell,10,11.72\n"
+  with_tool(() => {
+    expect run_command("--round-to 0.05 --statement Bob", input)
+      == refusal(2, "--statement: the member Bob has no order")
+    expect run_command("--round-to 0.05 --deliveries", input)
+      == refusal(1, "--deliveries: a spreadsheet would run the name -Mill as a formula")
   })
 }
 

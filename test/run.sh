@@ -42,9 +42,20 @@ awk 'BEGIN {
 }' > idle.csv
 
 "$PROGRAM" idle.csv --last-price 6 | sed '1s/ at 8\.01\./ at 8.25./' > expected
-"$PROGRAM" idle.csv --last-price 6 --round-to 0.25 > rounded
+"$PROGRAM" idle.csv --last-price 6 --round-to 0.25 > rounded 2> warning
 [ "$(head -n 1 rounded)" = "Traded 10 lots at 8.25." ] || { head -n 1 rounded; exit 1; }
 cmp expected rounded
+echo "auction: the orders don't allow the nearest multiple of 0.25, so the price is 8.25" |
+  cmp - warning
+
+# The price is still given if the warning can't be written.
+"$PROGRAM" idle.csv --last-price 6 --round-to 0.25 > rounded 2> /dev/full
+cmp expected rounded
+
+# If the report can't be written, there's only the error.
+code=0
+"$PROGRAM" idle.csv --last-price 6 --round-to 0.25 > /dev/full 2> errors || code=$?
+[ "$code" = 3 ] && ! grep -q nearest errors || { echo "exit code $code: $(cat errors)"; exit 1; }
 
 # A report that can't be written isn't a success.
 code=0
