@@ -9,8 +9,9 @@ import ./orders {
   willing_lots,
 }
 import ./pricing {
-  are_as_good, best_price_is_unique, best_trade, is_best, is_best_price, is_multiple, is_rounded,
-  same_lots_same_price, same_trading_same_price, trade_alike, trades_most, volume_at,
+  are_as_good, best_price_is_unique, best_trade, is_best, is_best_price, is_multiple,
+  is_nearer_multiple, is_nearest_multiple, is_rounded, same_lots_same_price,
+  same_trading_same_price, trade_alike, trades_most, volume_at,
 }
 import ./queues { Queue, filter_keeps_order, has_true_times, keeps_time }
 import ./rationing { lots_ahead, ration, share_of }
@@ -23,8 +24,15 @@ import ./sharing { is_even_handed }
 pub type Trade = pricing.Trade
 
 // `buys` and `sells` have every order that remains, even one that gets no lots, with the best limit
-// first. `removals` has the rest, in the order that they were removed.
-pub data Outcome { trade: Trade?, buys: List<Fill>, sells: List<Fill>, removals: List<Removal> }
+// first. `removals` has the rest, in the order that they were removed. `unrounded_price` is the
+// price that the trade would have had with no step.
+pub data Outcome {
+  trade: Trade?,
+  unrounded_price: Price?,
+  buys: List<Fill>,
+  sells: List<Fill>,
+  removals: List<Removal>,
+}
 
 pub data Fill { order: Order, lots: Lots }
 
@@ -186,7 +194,13 @@ fn settle(
       proof removal_keeps_queues(sells, buys, at, book)
       removals.push(Removal { order: sells.remove(at), price: trade.price, offered: sold[at] })
     } else {
-      return Outcome { trade, buys: filled(buys, bought), sells: filled(sells, sold), removals }
+      return Outcome {
+        trade,
+        unrounded_price: trade.price,
+        buys: filled(buys, bought),
+        sells: filled(sells, sold),
+        removals,
+      }
     }
 
     just_short = removals.last()?.order
@@ -196,7 +210,13 @@ fn settle(
 
   proof shares_carry_over(buys, remaining(submitted, removals), 0)
   proof shares_carry_over(sells, remaining(submitted, removals), 0)
-  Outcome { trade: none, buys: unfilled(buys), sells: unfilled(sells), removals }
+  Outcome {
+    trade: none,
+    unrounded_price: none,
+    buys: unfilled(buys),
+    sells: unfilled(sells),
+    removals,
+  }
 }
 
 // An order that gets nothing isn't short, since it doesn't trade. It stays for the next try.

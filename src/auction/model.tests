@@ -125,6 +125,7 @@ fn model_outcome(submitted: [Order], last_price: Price?) -> Outcome {
       .filter(at => fills[at].lots != 0 and fills[at].lots < orders[at].minimum)
     worst = short.max_by(at => (orders[at].minimum, at)) else return Outcome {
       trade,
+      unrounded_price: trade?.price,
       buys: best_first(fills, :buy),
       sells: best_first(fills, :sell),
       removals,

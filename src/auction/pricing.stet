@@ -86,6 +86,20 @@ pub spec fn are_as_good(a: Price, b: Price, buys: [Order], sells: [Order]) -> Bo
 
 pub spec fn is_multiple(price: Price, step: Step) -> Bool { price.units % step.units == 0 }
 
+// Whether a price is the nearest multiple of all, or the lower of two that are as near. The others
+// are in cents, to take in those that are too large to be a price.
+pub spec fn is_nearest_multiple(price: Price, cleared: Price, step: Step) -> Bool {
+  is_multiple(price, step) and every cents in 0..=cleared.units + step.units {
+    not is_nearer_multiple(cents, price, cleared, step)
+  }
+}
+
+pub spec fn is_nearer_multiple(cents: Int, price: Price, cleared: Price, step: Step) -> Bool {
+  cents % step.units == 0
+    and (max(cents - cleared.units, cleared.units - cents), cents)
+      < (distance(price, cleared), price.units)
+}
+
 // Whether a price is the nearest multiple that's as good as the cleared price, or the lower of two
 // that are as near. It's the cleared price itself if no multiple is as good.
 pub spec fn is_rounded(

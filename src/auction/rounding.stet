@@ -23,6 +23,27 @@ fn Outcome.rounded(take self, step: Step) -> Outcome {
   Outcome { ..self, trade: Trade { ..trade, price } }
 }
 
+// Whether something traded at a price other than the multiple that's nearest to the unrounded one,
+// or the lower of two that are as near. Pass the step that the auction was cleared with.
+pub fn Outcome.misses_nearest_multiple(self, step: Step) -> Bool {
+  claim never panics
+  claim result
+    == (@trade is some(made)
+      and @unrounded_price is some(cleared)
+      and not is_nearest_multiple(made.price, cleared, step))
+
+  (some(trade), some(unrounded)) = (@trade, @unrounded_price) else return false
+  excess = Money.units(unrounded.units % step.units)
+  due_move = if excess <= step - excess { -excess } else { step - excess }
+  spec nearest = unrounded.units + due_move.units
+  prove nearest % step.units == 0
+  prove if is_multiple(trade.price, step) and trade.price.units != nearest {
+    is_nearer_multiple(nearest, trade.price, unrounded, step)
+  }
+
+  trade.price - unrounded != due_move
+}
+
 // Whether another price would trade as much, and leave as little demand. It has to suit the same
 // buyers, even those that get nothing, and every seller that trades.
 fn Outcome.allows_move(self, cleared: Price, other: Price) -> Bool {

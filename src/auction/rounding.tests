@@ -48,6 +48,21 @@ test "the price can round to zero, but not above the largest price" {
   expect price_of([buy("a", 1, most), sell("s", 1, 1)], 2, round_to: most) == most
 }
 
+test "an outcome has the unrounded price, and says if the nearest multiple was missed" {
+  (bid, ask, cleared, is_missed) = each(
+    (1200, 1100, 1174, false),  // It's the nearest multiple.
+    (1200, 1100, 1175, false),  // It's halfway, and goes down.
+    (1200, 1171, 1175, true),   // It's halfway, and has to go up.
+    (1179, 1100, 1179, true),   // It has to go to the further one.
+    (1174, 1172, 1173, true),   // It can't be rounded.
+  )
+  orders = [buy("a", 1, Money.units(bid)), sell("s", 1, Money.units(ask))]
+  outcome = clear(orders, Money.units(cleared), round_to: 0.10)
+  expect outcome.unrounded_price?.units == cleared
+  expect outcome.misses_nearest_multiple(0.10) == is_missed
+  expect not clear(orders[..1], Money.units(cleared), 0.10).misses_nearest_multiple(0.10)
+}
+
 test "rounding changes only the price, and never takes it past a trader's limit" (seed: Int) {
   var rng = random.new(seed)
   Auction { orders, last_price } = draws.auction(edit rng, most_orders: 40)

@@ -70,7 +70,9 @@ spec fn Outcome.is_fair(self) -> Bool {
 
 // Until it's rounded, the price also breaks the final tie by last week's, or by the middle.
 spec fn Outcome.keeps_rules(self, last_price: Price?) -> Bool {
-  @is_fair() and is_best(@trade, orders_in(@buys), orders_in(@sells), last_price)
+  @is_fair()
+    and is_best(@trade, orders_in(@buys), orders_in(@sells), last_price)
+    and @unrounded_price == @trade?.price
 }
 
 // The price is rounded, and nothing else differs.
@@ -78,6 +80,7 @@ internal spec fn Outcome.is_rounding_of(self, cleared: Outcome, step: Step) -> B
   @buys == cleared.buys
     and @sells == cleared.sells
     and @removals == cleared.removals
+    and @unrounded_price == cleared.unrounded_price
     and if cleared.trade is some(before) {
       @trade is some(after)
         and after.volume == before.volume
@@ -257,6 +260,8 @@ pub proof fn unreachable_minimum_sways_nothing(
 // With a step, the outcome is the one with no step, but for its rounded price.
 pub proof fn rounding_changes_only_the_price(orders: [Order], last_price: Price?, step: Step) {
   claim if clear(orders, last_price, step) returns rounded {
-    clear(orders, last_price) returns cleared and rounded.is_rounding_of(cleared, step)
+    clear(orders, last_price) returns cleared
+      and rounded.is_rounding_of(cleared, step)
+      and rounded.unrounded_price == cleared.trade?.price
   }
 }
