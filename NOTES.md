@@ -4,13 +4,6 @@
 - Are Turkish `ı` and `i` the same letter in a member's name? `I` is the capital of `i` in English and
   of `ı` in Turkish, where `i` has `İ`. So that rule 22 holds in both, all four count as one. The
   cost is that `Kır` and `Kir` can't be two members.
-- What should `--round-to` do when the nearest multiple is past the limit of an order that trades?
-  With a bid of 11.74, an ask of 11.72 and a step of 0.05, it's 11.75, which breaks rule 2. The rule
-  is kept: the price goes to the multiple on its other side if that's allowed, or else isn't rounded
-  (rule 19). So the announced price isn't always a multiple.
-- May rounding take the price down to a bid that it had shut out? If a bid of 8.00 gets nothing and
-  the price is 8.01, then 8.00 would leave more demand unfilled. The ticket lets go of last week's
-  price and the middle, but not of that part of rule 5. So it's kept, and a step of 0.25 gives 8.25.
 
 ## Rules that must always hold
 1. The lots bought equal the lots sold.
@@ -49,7 +42,8 @@
     them, and they're listed as they were paired.
 19. With a step, the price is rounded to the nearest multiple that trades as much and leaves as
     little demand, or the lower of two that are as near. If there's no such multiple, it stays as it
-    is. With no step, or one of 0.01, nothing is rounded.
+    is. So rounding never passes a trader's limit, and never comes down to a bid that it had shut
+    out. With no step, or one of 0.01, nothing is rounded.
 20. Rounding never changes the lots that any order trades, the removals and their figures, or who
     delivers to whom.
 21. The report, the deliveries and every statement give the same price, and every amount is worked
@@ -59,6 +53,8 @@
 23. Stray quotes never lose an order, whether the lines end in LF, CRLF or a lone CR. No cell may
     hold a CR or an LF, even in quotes.
 24. The deliveries never have a name that begins with `=`, `+`, `-` or `@`. They're refused instead.
+25. A run that succeeds writes one line on standard error if the price isn't the multiple nearest to
+    the unrounded one, and otherwise nothing there. A run that fails gives only its error.
 
 ## Other rules that a user would notice
 - Leftover demand is unfilled buy lots alone. So a shortage can push the price up from last week's,
@@ -74,7 +70,8 @@
   names the earliest such bid, and its member's lowest ask, or the earliest of those that tie.
 - A removed order never comes back, even if later removals would have made room for it.
 - The price needn't be anybody's limit. It can be one cent above the best bid that gets nothing.
-- A price that can't be rounded is printed like any other, with no warning.
+- The warning about rounding comes after the page, even for a member that traded nothing. If it can't
+  be written, the run still exits with 0.
 - Zero is a multiple of every step, so a price can round to 0.00 if the limits allow it.
 - One run is one auction of one material. Nothing is saved, so last week's price has to be given.
 - The ids `a1` and `A1` are two orders, as are two that differ in how many spaces they have. In a

@@ -137,6 +137,11 @@ step of 0.25:
 | A bid of 12.00 and an ask of 5.00 trade, and a bid of 8.00 gets nothing | 8.01 | 8.25, since 8.00 would leave that bid wanting |
 | A bid of 11.74 and an ask of 11.72 trade | 11.73 | 11.73, since no multiple suits both |
 
+In each of these cases, the report, the deliveries or the statement is printed as usual, and the
+command exits with 0. But it adds one line on standard error:
+
+    auction: the orders don't allow the nearest multiple of 0.25, so the price is 11.73
+
 ## The library
 It's the folder src/auction, which does no input or output. Another Stet project adds it with
 `stet add PATH/src/auction trade/auction`, and imports `trade/auction` and `trade/auction/orders`.
@@ -179,7 +184,8 @@ test "a member with two orders gets one delivery" {
 }
 ```
 
-`clear` and `Settlement.of` both take `round_to`, which is an `orders.Step`.
+`clear` and `Settlement.of` both take `round_to`, which is an `orders.Step`. The outcome also has the
+`unrounded_price`, and `misses_nearest_multiple(step)` says whether the orders ruled out the nearest.
 
 ```stet
 test "the price is rounded to a step" {
@@ -249,6 +255,8 @@ rationing.stet and sharing.stet.
 - Rounding moves that price to the nearest multiple that trades as much and leaves as little demand,
   or the lower of two that are as near. If there's none, the price stays. The fills and the removals
   never change.
+- The outcome's `unrounded_price` is the price with no step. `misses_nearest_multiple` is true just
+  when something traded and the price isn't the multiple nearest to that, with halfway going down.
 - Each order that remains gets exactly the share that Rationing gives it, down to the odd lots. At
   one limit, an order never gets less than a smaller one, or than a later one of the same size.
 - No order that remains is out of reach.
@@ -318,6 +326,8 @@ Nothing about the command is proved. These are only tested:
   with every invisible character, every kind of space and every letter that has a case.
 - A long id doesn't swell the rest of the report: on drawn ids.
 - `--round-to` reaches the report, the deliveries and the statements alike: by examples.
+- Each of those warns just when the price isn't the nearest multiple: on 400 drawn weeks. A run that
+  fails doesn't warn: by examples.
 - Bad rows, the wording of refusals, and the exit codes: by examples.
 
 As a check on the claims themselves, `clear` is compared with a slow model, on drawn auctions of up

@@ -1,7 +1,7 @@
 // auction [FILE] [--last-price PRICE] [--round-to STEP] [--deliveries | --statement MEMBER]
 //
 // Reads a week's orders, clears the auction and prints the report, the deliveries or a statement.
-import auction
+import auction { Outcome }
 import cli
 import io
 import system
@@ -41,25 +41,35 @@ UnknownMember is Shown {
   fn text(self) -> Text { "--statement: the member {@name} has no order" }
 }
 
+// The page is for standard output, and the warning is for standard error.
+data Output { page: Text, warning: Text? = none }
+
+fn Output.of(take page: Text, outcome: Outcome, step: Step) -> Output {
+  if outcome.trade is some(trade) and outcome.misses_nearest_multiple(step) {
+    reason = "the orders don't allow the nearest multiple of {step}"
+    return Output { page, warning: "{reason}, so the price is {trade.price}" }
+  }
+
+  Output { page }
+}
+
 fn orders_in(input: [u8]) -> List<Order> {
   text = input.utf8() else fail NotUtf8 {}
   order_file.parse(text)
 }
 
-fn report_for(input: [u8], last_price: Price?, round_to: Step) -> Text {
-  report.render(auction.clear(orders_in(input), last_price, round_to))
-}
-
-fn output_for(input: [u8], options: Options) -> Text {
+fn output_for(input: [u8], options: Options) -> Output {
   Options { last_price, round_to, .. } = options
   if options.statement is some(member) {
     settled = Settlement.of(orders_in(input), last_price, round_to)
     statement = Statement.of(settled, member) else fail UnknownMember { name: member }
-    report.render_statement(statement)
+    Output.of(report.render_statement(statement), settled.outcome, round_to)
   } else if options.deliveries {
-    accounts.render(Settlement.of(orders_in(input), last_price, round_to).deliveries)
+    settled = Settlement.of(orders_in(input), last_price, round_to)
+    Output.of(accounts.render(settled.deliveries), settled.outcome, round_to)
   } else {
-    report_for(input, last_price, round_to)
+    outcome = auction.clear(orders_in(input), last_price, round_to)
+    Output.of(report.render(outcome), outcome, round_to)
   }
 }
 
@@ -82,9 +92,11 @@ fn main() -> u8 {
     return report_error(if e is UnknownMember(_) { 2 } else { 1 }, "{e}")
   }
 
-  io.with_stdout(print => print(output)) catch e {
+  io.with_stdout(print => print(output.page)) catch e {
     return report_error(3, "the report is incomplete: {e}")
   }
 
+  // This comes last, since a run that fails gives only its error.
+  if output.warning is some(warning) { io.print_error("auction: {warning}") }
   0
 }

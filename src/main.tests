@@ -5,7 +5,7 @@ import random
 import tasks
 import auction/amounts { Amount }
 import auction/draws { Auction }
-import auction/orders { Money, Order, Step }
+import auction/orders { Money, Order, Price, Step }
 import auction/settlement { Delivery }
 import server/scenarios { CommandResult, run_command, start_command, write_file }
 import ./spreadsheets { two_places }
@@ -443,29 +443,33 @@ test "every page warns just when the price isn't the nearest multiple" with scen
       limits = List.filled_by(3, _ => two_places(Money.units(rng.below(16))))
       input = "{header}Ann,buy,2,{limits[0]}\nMill,sell,2,{limits[1]}\nLow,buy,1,{limits[2]}\n"
       step: Step = Money.units(rng.between(1, 8))
-      run = run_command("{option} --round-to {step}", input)
+      last_price: Price = Money.units(rng.below(16))
+      run = run_command("{option} --last-price {last_price} --round-to {step}", input)
       expect run.exit_code == 0
 
       orders = orders_in(input)
-      price = auction.clear(orders, none, step).trade?.price else {
+      price = auction.clear(orders, last_price, step).trade?.price else {
         expect run.stderr == ""
         kinds.increment("no trade")
         continue
       }
 
-      cents = auction.clear(orders, none).trade?.price.units else panic("a step changes no fill")
+      cents =
+        auction.clear(orders, last_price).trade?.price.units else panic("a step changes no fill")
       multiples = List.filled_by(17, nth => nth * step.units)
       is_nearest = multiples.min_by(each => ((each - cents).abs(), each)) == price.units
       expect run.stderr
         == if is_nearest { "" } else { rounding_warning(two_places(step), two_places(price)) }
 
       is_halfway = 2 * (price.units - cents).abs() == step.units
-      kinds.increment("{is_nearest} {price.units % step.units == 0} {is_halfway}")
+      var reached: Text = if is_nearest { "nearest" } else { "further" }
+      if is_halfway { reached += " tie" }
+      kinds.increment(if price.units % step.units == 0 { reached } else { "no multiple" })
     }
 
-    // Beside no trade, the draws reach no multiple, and the nearer and the further one, both from
-    // halfway and from elsewhere.
-    expect kinds.size == 6
+    for kind in ["no trade", "no multiple", "nearest", "nearest tie", "further", "further tie"] {
+      expect kinds.has(kind)
+    }
   })
 }
 
@@ -621,7 +625,7 @@ test "a statement has its member's orders and deliveries, and nothing else" (see
   settled = Settlement.of(orders, last_price)
   for member, own_orders in orders.group_by(order => "{order.member?.value else order.id}") {
     own = settled.deliveries.filter(each => each.seller == member or each.buyer == member)
-    printed = output_for(input, Options { file: none, last_price, statement: member })
+    printed = output_for(input, Options { file: none, last_price, statement: member }).page
     expect unaligned(printed) == expected_statement(member, own_orders, settled.outcome, own)
   }
 }
@@ -666,7 +670,7 @@ test "a name can't add a line to a statement, or pad its other rows" {
   long = "x".repeat(10_000)
   input = "{header}\"a\u{b}b\u{200e}\",buy,3,2\n\"c\u{2028}d\",sell,2,2\n{long},sell,1,2\n"
   printed =
-    output_for(input, Options { file: none, last_price: none, statement: "a\u{b}b\u{200e}" })
+    output_for(input, Options { file: none, last_price: none, statement: "a\u{b}b\u{200e}" }).page
   expect printed.starts_with("Statement for a\u{fffd}b\n")
   expect printed.contains("\nc\u{fffd}d      2    4.00\n{long}  1  2.00\n")
 }
@@ -674,8 +678,8 @@ test "a name can't add a line to a statement, or pad its other rows" {
 test "one long id doesn't pad every other row" {
   rows = List.filled_by(1000, at => "b{at},buy,1,1\n").join("")
   id = each("x", "\u{1}").repeat(10_000)
-  printed = report_for("{header}x{id},buy,1,1\n{rows}", none, round_to: 0.01)
-  expect printed.size < 100_000
+  options = Options { file: none, last_price: none, statement: none }
+  expect output_for("{header}x{id},buy,1,1\n{rows}", options).page.size < 100_000
 }
 
 test "with ids of any length, the report is complete and in proportion to the orders" (seed: Int) {
@@ -783,7 +787,8 @@ test "damaged input doesn't crash or hang the program" (position: u16, new_byte:
   var input = copy week
   index = Int(position) % input.size
   if new_byte is some(byte) { input[index] = byte } else { input.truncate(index) }
+  options = Options { file: none, last_price: 11.80, statement: none }
   _ = tasks.isolated(limits: tasks.Limits { cpu: :total(1s), memory: 1 << 28 }, () => {
-    report_for(input, 11.80, round_to: 0.01) catch e { "{e}" }
+    output_for(input, options).page catch e { "{e}" }
   })
 }
