@@ -1,9 +1,9 @@
 # Notes
 
 ## Open questions about the spec
-- Are Turkish `ı` and `i` the same letter in a member's name? `I` is the capital of `i` in English and
-  of `ı` in Turkish, where `i` has `İ`. So that rule 22 holds in both, all four count as one. The
-  cost is that `Kır` and `Kir` can't be two members.
+- Are Turkish `ı` and `i` the same letter in a member's name? `I` is the capital of `i` in English
+  and of `ı` in Turkish, where `i` has `İ`. So that rule 22 holds in both, all four count as one.
+  The cost is that `Kır` and `Kir` can't be two members.
 
 ## Rules that must always hold
 1. The lots bought equal the lots sold.
@@ -59,7 +59,8 @@
 ## Other rules that a user would notice
 - Leftover demand is unfilled buy lots alone. So a shortage can push the price up from last week's,
   but a glut doesn't push it down.
-- Priority is the limit, then shares in proportion to quantity, then time. Orders have no other rank.
+- Priority is the limit, then shares in proportion to quantity, then time. Orders have no other
+  rank.
 - The short order with the largest minimum goes first even if that trades less. If 10 lots are on
   sale, and all-or-nothing buyers of 10 and of 6 have the same limit, 6 trade.
 - A price from last week isn't required. With none, the middle of the tied prices is taken.
@@ -70,8 +71,8 @@
   names the earliest such bid, and its member's lowest ask, or the earliest of those that tie.
 - A removed order never comes back, even if later removals would have made room for it.
 - The price needn't be anybody's limit. It can be one cent above the best bid that gets nothing.
-- The warning about rounding comes after the page, even for a member that traded nothing. If it can't
-  be written, the run still exits with 0.
+- The warning about rounding comes after the page, even for a member that traded nothing. If it
+  can't be written, the run still exits with 0.
 - Zero is a multiple of every step, so a price can round to 0.00 if the limits allow it.
 - One run is one auction of one material. Nothing is saved, so last week's price has to be given.
 - The ids `a1` and `A1` are two orders, as are two that differ in how many spaces they have. In a
@@ -80,8 +81,8 @@
   name that member.
 - The report and the statements show a control character in an id or a name as U+FFFD, and leave out
   direction marks. `--deliveries` changes nothing in a name.
-- A refusal for a formula gives the first such name that would have been written: row by row, and the
-  seller before the buyer.
+- A refusal for a formula gives the first such name that would have been written: row by row, and
+  the seller before the buyer.
 - The command refuses two ids that differ only in invisible characters, in which space they use, or
   in how an accent is encoded, and one with nothing but invisible characters and spaces. It doesn't
   catch similar letters, such as a Latin and a Cyrillic A.

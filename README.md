@@ -35,11 +35,11 @@ submitted, earliest first,** since a row's position is its time. Each order take
 | `limit` | The most that a buyer pays for a lot, or the least that a seller takes: 0 or more, in whole cents |
 | `minimum` | The smallest acceptable fill, up to the quantity. The cell may be blank, or the column left out |
 
-**Spell each member's name the same way every time.** A file with a `member` column is refused if two
-names differ only in invisible characters, in letter case, or in the kind or number of spaces between
-words. So `Brook Mill` can't be in a file with `brook  mill`, though `Brookmill` is another member.
-Similar letters, such as a Latin and a Cyrillic A, aren't caught, and make two members. `--statement`
-and the library take a name exactly.
+**Spell each member's name the same way every time.** A file with a `member` column is refused if
+two names differ only in invisible characters, in letter case, or in the kind or number of spaces
+between words. So `Brook Mill` can't be in a file with `brook  mill`, though `Brookmill` is another
+member. Similar letters, such as a Latin and a Cyrillic A, aren't caught, and make two members.
+`--statement` and the library take a name exactly.
 
 It exits with 0 after its output, even if nothing traded, with 1 for a mistake in the orders, with 2
 for a bad option or a file that can't be read, and with 3 if the output couldn't be written.
@@ -184,8 +184,9 @@ test "a member with two orders gets one delivery" {
 }
 ```
 
-`clear` and `Settlement.of` both take `round_to`, which is an `orders.Step`. The outcome also has the
-`unrounded_price`, and `misses_nearest_multiple(step)` says whether the orders ruled out the nearest.
+`clear` and `Settlement.of` both take `round_to`, which is an `orders.Step`. The outcome also has
+the `unrounded_price`, and `misses_nearest_multiple(step)` says whether the orders ruled out the
+nearest.
 
 ```stet
 test "the price is rounded to a step" {
@@ -318,8 +319,8 @@ Nothing about the command is proved. These are only tested:
   the command on drawn auctions of up to 150 orders. Its alignment is checked on one example.
 - A statement's page has its member's orders and deliveries, and nothing else: cell by cell, on
   drawn weeks of up to 25 orders.
-- The deliveries' CSV reads back as it was given, and is refused just when a name in it is a formula:
-  on drawn deliveries, and by running the command on 300 drawn weeks.
+- The deliveries' CSV reads back as it was given, and is refused just when a name in it is a
+  formula: on drawn deliveries, and by running the command on 300 drawn weeks.
 - Two stray quotes can't lose an order: at every pair of cell edges, in drawn files of up to 4, with
   any one line ending in a lone CR or another mix of CR and LF.
 - Ids and members' names that look alike, as NOTES.md defines it, are refused: on drawn names, and

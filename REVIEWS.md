@@ -1,5 +1,8 @@
 # Reviews
 
+Since these were written, the bug with invisible characters has been fixed, and so have items 3, 6
+and 11, and the case and spacing of names in item 4. The owner has kept the rest as built.
+
 ## 2027-01-07, at 1bd6974
 
 ### What was tried

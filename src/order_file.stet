@@ -113,8 +113,7 @@ fn check_header(names: [Text]) {
 fn check_name(column: Str, name: Id, key: Str, line: Int, edit seen: Spellings) {
   if key.is_empty() { fail Problem.invisible_name(column, line) }
 
-  // The report prints each of these as U+FFFD, so names with different keys can look the same
-  // there.
+  // The report prints most of these as U+FFFD, so names with different keys can look alike in it.
   if name.chars.any(c => c.is_unsafe_to_print() or c == '\u{fffd}') {
     printed = appearance(unicode.format_table([[name]], []))
     check_spelling(column, Spelling { name, line }, printed, edit seen.by_print)

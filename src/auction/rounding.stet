@@ -35,6 +35,8 @@ pub fn Outcome.misses_nearest_multiple(self, step: Step) -> Bool {
   (some(trade), some(unrounded)) = (@trade, @unrounded_price) else return false
   excess = Money.units(unrounded.units % step.units)
   due_move = if excess <= step - excess { -excess } else { step - excess }
+
+  // Any other multiple loses to the one that this move reaches.
   spec nearest = unrounded.units + due_move.units
   prove nearest % step.units == 0
   prove if is_multiple(trade.price, step) and trade.price.units != nearest {
