@@ -8,13 +8,11 @@ import auction/draws { Auction }
 import auction/orders { Money, Order, Price, Step }
 import auction/settlement { Delivery }
 import server/scenarios { CommandResult, run_command, start_command, write_file }
+import ./headers
 import ./spreadsheets { two_places }
 
 const week: [u8] = embed "../examples/week.csv"
 const members: [u8] = embed "../examples/members.csv"
-const header = "id,side,quantity,limit\n"
-const member_header = "id,member,side,quantity,limit\n"
-const full_header = "id,member,side,quantity,limit,minimum\n"
 
 fn with_tool(scene: fn()) {
   scenarios.run(main, autostart: false, () => {
@@ -115,8 +113,10 @@ test "equal amounts are delivered first, and ties go to the earliest order that 
 
     """
   with_tool(() => {
-    expect run_command("--deliveries --last-price 5.25", input: "{full_header}{rows.join("\n")}\n")
-      == CommandResult { stdout: expected }
+    expect run_command(
+      "--deliveries --last-price 5.25",
+      input: "{headers.with_both}{rows.join("\n")}\n",
+    ) == CommandResult { stdout: expected }
   })
 }
 
@@ -128,13 +128,14 @@ test "a delivery's amount is exact, however large" with scenarios {
 
     """
   with_tool(() => {
-    expect run_command("--deliveries", input: header + rows) == CommandResult { stdout: expected }
+    expect run_command("--deliveries", input: headers.plain + rows)
+      == CommandResult { stdout: expected }
   })
 }
 
 test "if nothing traded, the deliveries are only a header" with scenarios {
   with_tool(() => {
-    expect run_command("--deliveries", input: "{header}a,buy,1,1\n")
+    expect run_command("--deliveries", input: "{headers.plain}a,buy,1,1\n")
       == CommandResult { stdout: "seller,buyer,lots,price,amount\n" }
   })
 }
@@ -142,20 +143,20 @@ test "if nothing traded, the deliveries are only a header" with scenarios {
 test "the deliveries are refused if a name in them is a formula" with scenarios {
   rows = "A1,=1+1,buy,10,12.00\nM1,Mill,sell,10,5.00\n"
   with_tool(() => {
-    expect run_command("--deliveries", input: member_header + rows)
+    expect run_command("--deliveries", input: headers.with_member + rows)
       == refusal(1, "--deliveries: a spreadsheet would run the name =1+1 as a formula")
   })
 }
 
 test "a member with no delivery may be named like a formula" with scenarios {
   rows = [
-    "id,member,side,quantity,limit,minimum",
     "a1,Ann,buy,6,12.00,",
     "A1,Ann,buy,4,12.00,",
     "m1,Brook Mill,sell,7,5.00,",
     "m2,Brookmill,sell,3,5.00,",
     "x1,=Idle,sell,5,13.00,",
   ]
+  input = "{headers.with_both}{rows.join("\n")}\n".replace("\n", "\r\n")
   expected = """
     seller,buyer,lots,price,amount
     Brook Mill,Ann,7,8.50,59.50
@@ -163,8 +164,7 @@ test "a member with no delivery may be named like a formula" with scenarios {
 
     """
   with_tool(() => {
-    expect run_command("--deliveries", input: "{rows.join("\r\n")}\r\n")
-      == CommandResult { stdout: expected }
+    expect run_command("--deliveries", input) == CommandResult { stdout: expected }
   })
 }
 
@@ -214,7 +214,7 @@ test "a seller's statement has its own orders, and whom it delivers to" with sce
 }
 
 test "a member with no deliveries has nothing to settle" with scenarios {
-  input = "id,side,quantity,limit,minimum\nMill,sell,10,5.00,10\nBig,buy,20,9.00,15\n"
+  input = "{headers.with_minimum}Mill,sell,10,5.00,10\nBig,buy,20,9.00,15\n"
   expected = """
     Statement for Big
     Nothing traded.
@@ -244,13 +244,13 @@ test "a member that could trade with itself ends with 1, and no output" with sce
   rows = "Mill,,sell,10,5.00,\nAnn,,buy,10,12.00,\nM2,Mill,buy,5000,5.00,5000\n"
   option = each("", "--deliveries", "--statement Ann", "--statement Nobody")
   with_tool(() => {
-    expect run_command(option, input: full_header + rows)
+    expect run_command(option, input: headers.with_both + rows)
       == refusal(1, "Mill could trade with itself, since its bid M2 is at or above its ask Mill")
   })
 }
 
 test "the price rounds up to a nearer multiple" with scenarios {
-  input = "id,side,quantity,limit,minimum\nAnn,buy,10,12.00,\nMill,sell,10,11.47,\n"
+  input = "{headers.with_minimum}Ann,buy,10,12.00,\nMill,sell,10,11.47,\n"
   expected = """
     Traded 10 lots at 11.75.
 
@@ -267,7 +267,7 @@ test "the price rounds up to a nearer multiple" with scenarios {
 }
 
 test "the price rounds down to a nearer multiple" with scenarios {
-  input = "id,side,quantity,limit,minimum\nAnn,buy,10,12.00,\nMill,sell,15,5.24,\n"
+  input = "{headers.with_minimum}Ann,buy,10,12.00,\nMill,sell,15,5.24,\n"
   expected = """
     Traded 10 lots at 8.50.
 
@@ -284,7 +284,7 @@ test "the price rounds down to a nearer multiple" with scenarios {
 }
 
 test "a price that's halfway rounds down" with scenarios {
-  input = "id,side,quantity,limit,minimum\nAnn,buy,10,12.00,\nMill,sell,10,5.00,\n"
+  input = "{headers.with_minimum}Ann,buy,10,12.00,\nMill,sell,10,5.00,\n"
   expected = """
     Traded 10 lots at 6.00.
 
@@ -343,7 +343,7 @@ test "the deliveries have the rounded price" with scenarios {
 }
 
 test "a statement has the rounded price" with scenarios {
-  input = "id,side,quantity,limit,minimum\nAnn,buy,10,12.50,\nMill,sell,10,11.83,\n"
+  input = "{headers.with_minimum}Ann,buy,10,12.50,\nMill,sell,10,11.83,\n"
   expected = """
     Statement for Mill
     Traded 10 lots at 11.85.
@@ -364,7 +364,7 @@ test "a statement has the rounded price" with scenarios {
 }
 
 test "if nothing trades, rounding changes nothing" with scenarios {
-  input = "id,side,quantity,limit,minimum\nAnn,buy,10,4.98,\nMill,sell,10,5.02,\n"
+  input = "{headers.with_minimum}Ann,buy,10,4.98,\nMill,sell,10,5.02,\n"
   expected = """
     Nothing traded.
 
@@ -381,7 +381,7 @@ test "if nothing trades, rounding changes nothing" with scenarios {
 }
 
 test "every page has the same price when a limit rules out the nearest multiple" with scenarios {
-  input = "{header}Ann,buy,10,11.74\nMill,sell,10,11.69\n"
+  input = "{headers.plain}Ann,buy,10,11.74\nMill,sell,10,11.69\n"
   (step, price, amount) = each(("0.05", "11.70", "117.00"), ("0.25", "11.74", "117.40"))
   options = "--last-price 12 --round-to {step}"
   with_tool(() => {
@@ -395,7 +395,7 @@ test "every page has the same price when a limit rules out the nearest multiple"
 }
 
 test "a price that can't be rounded comes with a warning" with scenarios {
-  input = "id,side,quantity,limit,minimum\nAnn,buy,10,11.74,\nMill,sell,10,11.72,\n"
+  input = "{headers.with_minimum}Ann,buy,10,11.74,\nMill,sell,10,11.72,\n"
   expected = """
     Traded 10 lots at 11.73.
 
@@ -414,7 +414,7 @@ test "a price that can't be rounded comes with a warning" with scenarios {
 
 test "a price that goes to the further multiple comes with a warning" with scenarios {
   rows = "Ann,buy,100,12.00,\n@Mill,sell,100,5.00,\nLow,buy,1,8.00,\n"
-  input = "id,side,quantity,limit,minimum\n{rows}"
+  input = "{headers.with_minimum}{rows}"
   expected = """
     Statement for @Mill
     Traded 100 lots at 9.00.
@@ -441,7 +441,8 @@ test "every page warns just when the price isn't the nearest multiple" with scen
     var rng = random.new(1), kinds = Map<Text, Int>()
     for _ in 0..400 {
       limits = List.filled_by(3, _ => two_places(Money.units(rng.below(16))))
-      input = "{header}Ann,buy,2,{limits[0]}\nMill,sell,2,{limits[1]}\nLow,buy,1,{limits[2]}\n"
+      input =
+        "{headers.plain}Ann,buy,2,{limits[0]}\nMill,sell,2,{limits[1]}\nLow,buy,1,{limits[2]}\n"
       step: Step = Money.units(rng.between(1, 8))
       last_price: Price = Money.units(rng.below(16))
       run = run_command("{option} --last-price {last_price} --round-to {step}", input)
@@ -478,14 +479,14 @@ test "a nearest multiple that's above the largest price gets the warning" with s
   with_tool(() => {
     run = run_command(
       "--round-to 0.10 --last-price {most}",
-      input: "{header}a,buy,1,{most}\ns,sell,1,0\n",
+      input: "{headers.plain}a,buy,1,{most}\ns,sell,1,0\n",
     )
     expect run.exit_code == 0 and run.stderr == rounding_warning("0.10", "92233720368547758.00")
   })
 }
 
 test "a run that fails gives its error, and no warning about rounding" with scenarios {
-  input = "{header}Ann,buy,10,11.74\n-Mill,sell,10,11.72\n"
+  input = "{headers.plain}Ann,buy,10,11.74\n-Mill,sell,10,11.72\n"
   with_tool(() => {
     expect run_command("--round-to 0.05 --statement Bob", input)
       == refusal(2, "--statement: the member Bob has no order")
@@ -503,7 +504,7 @@ test "a step of 0.01 changes no answer" with scenarios {
 }
 
 test "a step that isn't a price of at least 0.01 ends with 2, and no output" with scenarios {
-  input = "id,side,quantity,limit,minimum\nAnn,buy,10,12.00,\nMill,sell,10,11.47,\n"
+  input = "{headers.with_minimum}Ann,buy,10,12.00,\nMill,sell,10,11.47,\n"
   with_tool(() => {
     expect run_command("--round-to 0.00", input)
       == refusal(2, "--round-to: must be at least 0.01 (see --help)")
@@ -668,7 +669,7 @@ test "the deliveries are written unless a cell would be a formula, and other pag
 
 test "a name can't add a line to a statement, or pad its other rows" {
   long = "x".repeat(10_000)
-  input = "{header}\"a\u{b}b\u{200e}\",buy,3,2\n\"c\u{2028}d\",sell,2,2\n{long},sell,1,2\n"
+  input = "{headers.plain}\"a\u{b}b\u{200e}\",buy,3,2\n\"c\u{2028}d\",sell,2,2\n{long},sell,1,2\n"
   printed =
     output_for(input, Options { file: none, last_price: none, statement: "a\u{b}b\u{200e}" }).page
   expect printed.starts_with("Statement for a\u{fffd}b\n")
@@ -679,7 +680,7 @@ test "one long id doesn't pad every other row" {
   rows = List.filled_by(1000, at => "b{at},buy,1,1\n").join("")
   id = each("x", "\u{1}").repeat(10_000)
   options = Options { file: none, last_price: none, statement: none }
-  expect output_for("{header}x{id},buy,1,1\n{rows}", options).page.size < 100_000
+  expect output_for("{headers.plain}x{id},buy,1,1\n{rows}", options).page.size < 100_000
 }
 
 test "with ids of any length, the report is complete and in proportion to the orders" (seed: Int) {
@@ -699,23 +700,23 @@ test "with ids of any length, the report is complete and in proportion to the or
 
 test "a week with no trade isn't an error" with scenarios {
   with_tool(() => {
-    expect run_command("", input: header) == CommandResult { stdout: "Nothing traded.\n" }
+    expect run_command("", input: headers.plain) == CommandResult { stdout: "Nothing traded.\n" }
   })
 }
 
 test "an id can't add a line to the report" with scenarios {
   with_tool(() => {
     line_break = each("\u{b}", "\u{c}", "\u{85}", "\u{2028}", "\u{2029}")
-    lines = run_command("", input: "{header}\"a{line_break}b\",buy,1,2\n").stdout
+    lines = run_command("", input: "{headers.plain}\"a{line_break}b\",buy,1,2\n").stdout
     expect lines.lines().size == 4 and lines.contains("a\u{fffd}b")
   })
 }
 
 test "the report can't have two fills under one name, or one under no name" with scenarios {
   with_tool(() => {
-    expect run_command("", input: "{header}Ann,buy,5,1\nAnn\u{200e},buy,5,1\ns,sell,10,1\n")
+    expect run_command("", input: "{headers.plain}Ann,buy,5,1\nAnn\u{200e},buy,5,1\ns,sell,10,1\n")
       == refusal(1, "id: looks the same as line 2's, on line 3")
-    expect run_command("", input: "{header}\u{200e},buy,5,1\ns,sell,10,1\n")
+    expect run_command("", input: "{headers.plain}\u{200e},buy,5,1\ns,sell,10,1\n")
       == refusal(1, "id: can't be blank, on line 2")
   })
 }
@@ -723,14 +724,14 @@ test "the report can't have two fills under one name, or one under no name" with
 test "an invisible character can't keep an order off its member's statement" with scenarios {
   rows = "A1,Ann,buy,10,12.00\nA2,Ann\u{202c},buy,5,12.00\nM1,Mill,sell,15,5.00\n"
   with_tool(() => {
-    expect run_command("--statement Ann", input: member_header + rows)
+    expect run_command("--statement Ann", input: headers.with_member + rows)
       == refusal(1, "member: looks the same as line 2's, on line 3")
   })
 }
 
 test "a blank Braille cell isn't an id" with scenarios {
   with_tool(() => {
-    expect run_command("", input: "{header}\u{2800},buy,10,12.00\nMill,sell,10,5.00\n")
+    expect run_command("", input: "{headers.plain}\u{2800},buy,10,12.00\nMill,sell,10,5.00\n")
       == refusal(1, "id: can't be blank, on line 2")
   })
 }
@@ -738,7 +739,7 @@ test "a blank Braille cell isn't an id" with scenarios {
 test "a slip in typing can't make a member trade with itself" with scenarios {
   rows = "B1,Brook Mill,buy,10,12.00\nB2,brook  mill,sell,10,5.00\n"
   with_tool(() => {
-    expect run_command("--deliveries", input: member_header + rows)
+    expect run_command("--deliveries", input: headers.with_member + rows)
       == refusal(1, "member: looks the same as line 2's, on line 3")
   })
 }
@@ -746,18 +747,18 @@ test "a slip in typing can't make a member trade with itself" with scenarios {
 test "two stray quotes can't swallow an order whose line ends in a lone CR" with scenarios {
   rows = "\"Ann,buy,10,12.00\rPipe 3\",buy,10,9.00\nMill,sell,10,5.00\n"
   with_tool(() => {
-    expect run_command("", input: header + rows)
+    expect run_command("", input: headers.plain + rows)
       == refusal(1, "a quote is still open at the end of the line, on line 2")
   })
 }
 
 test "bad orders end with 1, and no report" with scenarios {
   with_tool(() => {
-    expect run_command("", input: "{header}a,buy,0,1\n")
+    expect run_command("", input: "{headers.plain}a,buy,0,1\n")
       == refusal(1, "quantity: must be at least 1, on line 2")
-    expect run_command("", input: "{header}a,buy,1,1\na,sell,1,1\n")
+    expect run_command("", input: "{headers.plain}a,buy,1,1\na,sell,1,1\n")
       == refusal(1, "more than one order has the id a")
-    expect run_command("", input: "{header}a,buy,{Int.max_value()},1\nb,buy,1,1\n")
+    expect run_command("", input: "{headers.plain}a,buy,{Int.max_value()},1\nb,buy,1,1\n")
       == refusal(1, "the buy orders add up to more than 9,223,372,036,854,775,807 lots")
 
     write_file("binary", [u8(0xff)])

@@ -1,10 +1,8 @@
 import random
 import auction/draws
 import auction/samples { buy, of_member, sell }
+import ./headers
 import ./spreadsheets
-
-const header = "id,side,quantity,limit,minimum\n"
-const member_header = "id,member,side,quantity,limit\n"
 
 fn complaint(text: Str) -> Text {
   _ = parse(text) catch e { return "{e}" }
@@ -12,8 +10,8 @@ fn complaint(text: Str) -> Text {
 }
 
 test "each row is an order, and a blank minimum accepts any fill" {
-  expect parse(header).is_empty()
-  expect parse("{header}a,buy,5,1.5,2\n\"B, Ltd\",sell,3,0,\n")
+  expect parse(headers.with_minimum).is_empty()
+  expect parse("{headers.with_minimum}a,buy,5,1.5,2\n\"B, Ltd\",sell,3,0,\n")
     == [buy("a", 5, 1.50, minimum: 2), sell("B, Ltd", 3, 0)]
 }
 
@@ -22,7 +20,7 @@ test "a spreadsheet's file is read, with its columns in any order and no minimum
 }
 
 test "a byte-order mark is ignored, even if a second program added another" {
-  expect parse("\u{feff}\u{feff}{header}a,buy,5,1,\n") == [buy("a", 5, 1)]
+  expect parse("\u{feff}\u{feff}{headers.with_minimum}a,buy,5,1,\n") == [buy("a", 5, 1)]
 }
 
 test "every row is read as written and in its place" (seed: Int) {
@@ -33,10 +31,11 @@ test "every row is read as written and in its place" (seed: Int) {
 }
 
 test "an order's member is its id, if the cell is blank or the column is left out" {
-  orders = parse("{member_header}a, Ann ,buy,5,1\nb,{each("", " ", "\u{a0}", `""`)},sell,3,2\n")
+  orders =
+    parse("{headers.with_member}a, Ann ,buy,5,1\nb,{each("", " ", "\u{a0}", `""`)},sell,3,2\n")
   expect orders == [of_member("Ann", buy("a", 5, 1)), sell("b", 3, 2)]
   expect orders[0].owner() == "Ann" and orders[1].owner() == "b"
-  expect parse("{header}a,buy,5,1,\n")[0].owner() == "a"
+  expect parse("{headers.with_minimum}a,buy,5,1,\n")[0].owner() == "a"
 }
 
 test "every member is read as written" (seed: Int) {
@@ -48,7 +47,7 @@ test "every member is read as written" (seed: Int) {
 }
 
 test "a row that's repeated is read twice, for the library to refuse" {
-  expect parse("{header}a,buy,5,1,\na,buy,5,1,\n") == [buy("a", 5, 1), buy("a", 5, 1)]
+  expect parse("{headers.with_minimum}a,buy,5,1,\na,buy,5,1,\n") == [buy("a", 5, 1), buy("a", 5, 1)]
 }
 
 // Each has two spellings that look the same in the report, and look like no other's.
@@ -72,8 +71,9 @@ test "two spellings of an id are refused exactly if they look the same" (
   for b in [a, [start] + second, second + [start]] {
     usual = a.map(glyph => glyph.usual).join("")
     other = b.map(glyph => glyph.other).join("")
-    expect complaint("{header}{usual},buy,5,1,\nz,buy,5,1,\n{other} \u{200e},sell,5,1,\n")
-      == if a == b { "id: looks the same as line 2's, on line 4" } else { "accepted" }
+    expect complaint(
+      "{headers.with_minimum}{usual},buy,5,1,\nz,buy,5,1,\n{other} \u{200e},sell,5,1,\n"
+    ) == if a == b { "id: looks the same as line 2's, on line 4" } else { "accepted" }
   }
 }
 
@@ -84,7 +84,7 @@ test "members that look the same are refused, even if one is taken from an id" {
     ("{glyph.usual},", "y,{glyph.other}"),
     ("x,{glyph.usual}", "{glyph.other},"),
   )
-  expect complaint("{member_header}{first},buy,5,1\n{second},buy,5,1\n")
+  expect complaint("{headers.with_member}{first},buy,5,1\n{second},buy,5,1\n")
     == "member: looks the same as line 2's, on line 3"
 }
 
@@ -140,9 +140,9 @@ fn chars_in(ranges: [(Int, Int)]) -> List<Char> {
 fn complaint_about(column: Str, first: Str, second: Str) -> Text {
   complaint(
     if column == "id" {
-      "{header}{first},buy,5,1,\n{second},buy,5,1,\n"
+      "{headers.with_minimum}{first},buy,5,1,\n{second},buy,5,1,\n"
     } else {
-      "{member_header}x,{first},buy,5,1\ny,{second},buy,5,1\n"
+      "{headers.with_member}x,{first},buy,5,1\ny,{second},buy,5,1\n"
     }
   )
 }
@@ -175,7 +175,8 @@ test "any other character tells two ids apart" {
     .filter(c => not left_out.has(c))
     .map(c => "1{c}2")
     .filter(id => id == unicode.nfc(id))
-  expect complaint("{header}12,buy,5,1,\n{ids.map(id => "{id},buy,5,1,\n").join("")}") == "accepted"
+  expect complaint("{headers.with_minimum}12,buy,5,1,\n{ids.map(id => "{id},buy,5,1,\n").join("")}")
+    == "accepted"
 }
 
 test "two names that are printed alike are refused, whatever U+FFFD stands for in each" {
@@ -223,7 +224,7 @@ test "two spellings of a member are refused exactly if they have the same letter
       ("{usual},", "y,{other}"),
       ("x,{usual}", "{other},"),
     ] {
-      expect complaint("{member_header}{one},buy,5,1\nz,,buy,5,1\n{two},sell,5,1\n")
+      expect complaint("{headers.with_member}{one},buy,5,1\nz,,buy,5,1\n{two},sell,5,1\n")
         == if a == b { "member: looks the same as line 2's, on line 4" } else { "accepted" }
     }
   }
@@ -243,51 +244,53 @@ test "no letter of any alphabet makes another member in its other case" {
 test "ids that differ in case or spacing are two orders, but can't stand for two members" {
   (one, two) = each(("a1", "A1"), ("a b", "a  b"))
   expect complaint_about("id", one, two) == "accepted"
-  expect complaint("{member_header}{one},Ann,buy,5,1\n{two},Ann,buy,5,1\n") == "accepted"
-  expect complaint("{member_header}{one},,buy,5,1\n{two},,buy,5,1\n")
+  expect complaint("{headers.with_member}{one},Ann,buy,5,1\n{two},Ann,buy,5,1\n") == "accepted"
+  expect complaint("{headers.with_member}{one},,buy,5,1\n{two},,buy,5,1\n")
     == "member: looks the same as line 2's, on line 3"
 }
 
 test "a member may be repeated, or look like the id of another member's order" {
   rows = "Ann,Bob,buy,5,1\nb,Bob,buy,5,1\nc,Ann\u{200b},buy,5,1\nd,Bobb,buy,5,1\n"
-  expect complaint(member_header + rows) == "accepted"
+  expect complaint(headers.with_member + rows) == "accepted"
 }
 
 test "an invisible member is refused" {
-  expect complaint("{member_header}a,\u{200e},buy,5,1\n") == "member: can't be blank, on line 2"
+  expect complaint("{headers.with_member}a,\u{200e},buy,5,1\n")
+    == "member: can't be blank, on line 2"
 }
 
 test "a row of empty quoted cells is ignored" {
-  expect parse(header + `"","","",""," "`).is_empty()
+  expect parse(headers.with_minimum + `"","","",""," "`).is_empty()
 }
 
 test "a blank row is ignored, however many cells it has and wherever it is" {
   blank = each("", " \t", ",", " , ,\r", ",,,,", ",,,,,,,", `""`, `"","","","",""`, "\u{a0}")
-  text = "\u{feff}{blank}\n{header}{blank}\na,buy,5,1,\n{blank}"
+  text = "\u{feff}{blank}\n{headers.with_minimum}{blank}\na,buy,5,1,\n{blank}"
   expect parse(text) == [buy("a", 5, 1)]
   expect complaint("{text}\nb,buy,0,1,") == "quantity: must be at least 1, on line 6"
 }
 
 test "a blank line inside a quoted cell is refused" {
-  expect parse("{header}\"a\"\"\n,\n \nb\",buy,5,1,\n,\n") fails Problem.open_quote(2)
+  expect parse("{headers.with_minimum}\"a\"\"\n,\n \nb\",buy,5,1,\n,\n") fails Problem.open_quote(2)
 }
 
 test "spaces around a quoted cell are ignored" {
-  expect parse("{header} \"B, Ltd\" ,sell,3, \"2\",\n") == [sell("B, Ltd", 3, 2)]
+  expect parse("{headers.with_minimum} \"B, Ltd\" ,sell,3, \"2\",\n") == [sell("B, Ltd", 3, 2)]
 }
 
 test "a no-break space around a cell is ignored, so it can't hide a repeated order" {
-  expect parse("{header}Ann\u{a0},buy,5,1,\n") == [buy("Ann", 5, 1)]
+  expect parse("{headers.with_minimum}Ann\u{a0},buy,5,1,\n") == [buy("Ann", 5, 1)]
 }
 
 test "a stray or unclosed quote is refused, with its line" {
   row = each(`b"c,buy,5,1,`, `"b"c,buy,5,1,`, `"b" "c",buy,5,1,`, ` "b,buy,5,1,`)
-  expect complaint("{header}a,buy,5,1,\n{row}\n,\nd,buy,5,1,\n").contains("on line 3")
+  expect complaint("{headers.with_minimum}a,buy,5,1,\n{row}\n,\nd,buy,5,1,\n").contains("on line 3")
 }
 
 test "a quote that's left open can't swallow the orders after it" {
   rows = [`"Ashby,buy,5,1,`, "Brook,buy,7,9,", `Pipes 3",sell,5,1,`].join("\n")
-  expect complaint(header + rows) == "a quote is still open at the end of the line, on line 2"
+  expect complaint(headers.with_minimum + rows)
+    == "a quote is still open at the end of the line, on line 2"
 }
 
 // Puts two quotes at each pair of cell edges. The file has to be refused, or keep all of its
@@ -357,5 +360,5 @@ table BadRow     | cells: Str       | message: Str {
 
 test "a bad row is refused, with its line" {
   row = each(BadRow.all)
-  expect complaint("{header}a,buy,5,1,\n{row.cells}\n") == "{row.message}, on line 3"
+  expect complaint("{headers.with_minimum}a,buy,5,1,\n{row.cells}\n") == "{row.message}, on line 3"
 }

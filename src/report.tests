@@ -1,10 +1,11 @@
 // Whole reports for auctions in which an order is out of reach.
 import auction
 import auction/orders { Price }
+import ./headers
 import ./order_file
 
 fn report_on(rows: [Str], last_price: Price?) -> Text {
-  orders = order_file.parse("id,side,quantity,limit,minimum\n{rows.join("\n")}\n")
+  orders = order_file.parse("{headers.with_minimum}{rows.join("\n")}\n")
   render(auction.clear(orders, last_price))
 }
 
