@@ -1,6 +1,6 @@
 import random
 import auction/draws
-import auction/samples { buy, of_member, sell }
+import auction/samples { buy, sell }
 import ./headers
 import ./spreadsheets
 
@@ -33,7 +33,7 @@ test "every row is read as written and in its place" (seed: Int) {
 test "an order's member is its id, if the cell is blank or the column is left out" {
   orders =
     parse("{headers.with_member}a, Ann ,buy,5,1\nb,{each("", " ", "\u{a0}", `""`)},sell,3,2\n")
-  expect orders == [of_member("Ann", buy("a", 5, 1)), sell("b", 3, 2)]
+  expect orders == [buy("a", 5, 1).for_member("Ann"), sell("b", 3, 2)]
   expect orders[0].owner() == "Ann" and orders[1].owner() == "b"
   expect parse("{headers.with_minimum}a,buy,5,1,\n")[0].owner() == "a"
 }

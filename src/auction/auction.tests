@@ -1,6 +1,6 @@
 import random
 import ./draws { Auction }
-import ./samples { buy, of_member, sell }
+import ./samples { buy, sell }
 
 // Sums up an outcome as in "5 at 4.00: a 5, b 0, s 5; removed c 2".
 fn summary(orders: [Order], last_price: Price? = none) -> Text {
@@ -116,24 +116,24 @@ test "a side with more lots than can be counted is refused" {
 }
 
 test "a member's bid at or above its own ask is refused, whatever their minimums" {
-  ask = of_member("Mill", sell("s", 10, 5))
-  bid = of_member("Mill", buy("b", 5000, each(5, 5.01), minimum: each(1, 5000)))
+  ask = sell("s", 10, 5).for_member("Mill")
+  bid = buy("b", 5000, each(5, 5.01), minimum: each(1, 5000)).for_member("Mill")
   expect clear([ask, bid], none) fails :own_cross("Mill", "b", "s")
   expect clear([bid, ask], none) fails :own_cross("Mill", "b", "s")
 }
 
 test "a member may be on both sides, if its bids are below its asks" {
-  orders = [of_member("Mill", sell("s", 10, 5)), of_member("Mill", buy("b", 5, 4.99))]
+  orders = [sell("s", 10, 5).for_member("Mill"), buy("b", 5, 4.99).for_member("Mill")]
   expect summary(orders + [buy("a", 3, 5)]) == "3 at 5.00: a 3, b 0, s 3"
 }
 
 test "an order with no member belongs to the member that's named like its id" {
-  expect clear([sell("Mill", 1, 5), of_member("Mill", buy("b", 1, 5))], none) fails :own_cross(
+  expect clear([sell("Mill", 1, 5), buy("b", 1, 5).for_member("Mill")], none) fails :own_cross(
     "Mill",
     "b",
     "Mill",
   )
-  expect summary([of_member("Yard", sell("Mill", 1, 5)), of_member("Mill", buy("b", 1, 5))])
+  expect summary([sell("Mill", 1, 5).for_member("Yard"), buy("b", 1, 5).for_member("Mill")])
     == "1 at 5.00: b 1, Mill 1"
 }
 
@@ -146,7 +146,7 @@ test "the refusal names the earliest bid that crosses, and the earliest of the l
     sell("u", 1, 4),
     buy("c", 1, 9),
   ]
-  expect clear(orders.map(order => of_member("Mill", order)), none) fails :own_cross(
+  expect clear(orders.map(order => order.for_member("Mill")), none) fails :own_cross(
     "Mill",
     "b",
     "t",
@@ -154,7 +154,7 @@ test "the refusal names the earliest bid that crosses, and the earliest of the l
 }
 
 test "the other refusals come before a member's" {
-  crossed = [sell("Mill", 1, 5), of_member("Mill", buy("b", 1, 5))]
+  crossed = [sell("Mill", 1, 5), buy("b", 1, 5).for_member("Mill")]
   expect clear(crossed + [buy("b", 1, 1)], none) fails :duplicate_id("b")
   expect clear(crossed + [sell("s", Int.max_value(), 1)], none) fails :too_many_lots(:sell)
 }

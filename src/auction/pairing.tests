@@ -25,7 +25,8 @@ test "of members that tie, the first is taken" {
   expect summary([3, 3], [2, 2, 2]) == "0>0 2, 1>1 2, 0>2 1, 1>2 1"
 }
 
-// The ticket's two steps, looking at every seller and buyer each time.
+// Pairs the largest amount that a seller and a buyer both have left, or else the two with the most.
+// It looks at every seller and buyer each time.
 fn model_pairs(sold: [Lots], bought: [Lots]) -> List<Pair> {
   var sellers = copy sold, buyers = copy bought, pairs = List<Pair>()
   while sellers.any(lots => lots > 0) {

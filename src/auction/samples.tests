@@ -13,5 +13,3 @@ pub fn sell(id: Id, quantity: Quantity, limit: Price, minimum: Quantity = 1) -> 
 pub fn queue(side: Side, orders: [Order]) -> Queue {
   Queue.of(side, orders) else panic("a sample's lots fit in an Int")
 }
-
-pub fn of_member(member: Id, order: Order) -> Order { order.for_member(member) }

@@ -1,6 +1,6 @@
 import random
 import ./draws { Auction }
-import ./samples { buy, of_member, sell }
+import ./samples { buy, sell }
 
 // Sums up the deliveries as in "Mill>Ann 5".
 fn summary(orders: [Order]) -> Text {
@@ -14,13 +14,13 @@ test "if nothing trades, nothing is delivered" {
 }
 
 test "a member's fills are added up before it's paired" {
-  orders = [of_member("Ann", buy("a", 2, 5)), buy("Bob", 4, 5), of_member("Ann", buy("b", 3, 6))]
+  orders = [buy("a", 2, 5).for_member("Ann"), buy("Bob", 4, 5), buy("b", 3, 6).for_member("Ann")]
   expect summary(orders + [sell("s", 4, 5), sell("t", 5, 5)]) == "t>Ann 5, s>Bob 4"
 }
 
 test "a tie goes to the earliest order that traded, and not the best limit or an idle order" {
   idle = each(sell("y", 5, 9), sell("y", 50, 1, minimum: 50), buy("y", 5, 0))
-  orders = [of_member("Yard", idle), sell("Mill", 5, 4), of_member("Yard", sell("z", 5, 3))]
+  orders = [idle.for_member("Yard"), sell("Mill", 5, 4), sell("z", 5, 3).for_member("Yard")]
   expect summary(orders + [buy("Ann", 10, 6)]) == "Mill>Ann 5, Yard>Ann 5"
 }
 
@@ -35,7 +35,7 @@ test "orders that can't be cleared aren't settled" {
 
 data Party { member: Id, side: Side, left: Lots }
 
-// Follows the ticket's words, and calls nothing that settles.
+// Follows "How it settles" in README.md, and calls nothing that settles.
 fn model_deliveries(orders: [Order], outcome: Outcome) -> List<Delivery> {
   var parties = List<Party>(), deliveries = List<Delivery>()
   fills = outcome.buys + outcome.sells

@@ -1,21 +1,21 @@
 import random
 import ./draws { Auction }
 import ./orders { Order }
-import ./samples { buy, of_member, sell }
+import ./samples { buy, sell }
 
 fn statement(orders: [Order], member: Str) -> Statement {
   Statement.of(Settlement.of(orders, 5), member) else panic("the member has an order")
 }
 
 test "only a member with an order has a statement" {
-  settled = Settlement.of([of_member("Ann", buy("a", 1, 1))], none)
+  settled = Settlement.of([buy("a", 1, 1).for_member("Ann")], none)
   expect Statement.of(settled, "Ann") is not none
   expect Statement.of(settled, each("a", "ann", "Ann ", "")) is none
 }
 
 test "a statement tells an order that was removed from one that got nothing" {
   orders = [buy("a", 9, 5, minimum: 9), buy("b", 1, 1), buy("c", 2, 5)]
-  own = statement(orders.map(order => of_member("Ann", order)) + [sell("s", 5, 5)], "Ann")
+  own = statement(orders.map(order => order.for_member("Ann")) + [sell("s", 5, 5)], "Ann")
   expect own.lines.map(line => line.filled) == [none, 0, 2]
   expect own.balance == :pays(Amount { cents: 1000 })
 }
@@ -31,10 +31,10 @@ test "other members' limits, quantities, ids, removals and deliveries don't show
   quiet = [own, sell("Mill", 10, 4), buy("Bob", 3, 7), sell("Yard", 3, 5)]
   busy = [
     buy("Big", 900, 9, minimum: 900),
-    of_member("Mill", sell("m", 4, 1)),
+    sell("m", 4, 1).for_member("Mill"),
     buy("Cy", 1, 8),
     own,
-    of_member("Mill", sell("n", 6, 2)),
+    sell("n", 6, 2).for_member("Mill"),
     buy("Dee", 2, 8),
     sell("Pit", 3, 3),
     sell("High", 7, 99),
