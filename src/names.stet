@@ -1,10 +1,13 @@
-// Decides when two names in a file are too alike for a reader to tell apart.
+// Decides when two names are too alike for a reader to tell apart, and how a name is printed.
 //
 // Each name is compared with the earlier ones of its kind in two ways, and a match in either
 // refuses it: by `Kind.key`, which is what a person makes of it, and by `printed_key`, which is
 // what the report shows of it.
 import unicode
 import auction/orders { Id }
+
+const blank_braille_cell: Char = '\u{2800}'
+const replacement_char: Char = '\u{fffd}'
 
 // Each is named like its column.
 pub type Kind = id | member
@@ -63,8 +66,8 @@ fn Kind.key(self, name: Str) -> Text {
 // The report prints many characters as U+FFFD, so names with different keys can look alike in it.
 // Returns none if the name has no U+FFFD and nothing that the report changes.
 fn printed_key(name: Str) -> Text? {
-  if not name.chars.any(c => c.is_unsafe_to_print() or c == '\u{fffd}') { return none }
-  appearance(unicode.format_table([[name]], []))
+  if not name.chars.any(c => c.is_unsafe_to_print() or c == replacement_char) { return none }
+  appearance(as_printed(name))
 }
 
 // Leaves one space between words.
@@ -75,8 +78,6 @@ fn without_case_or_spacing(name: Str) -> Text {
   // Turkish pairs I with a dotless i, and i with a dotted I, so all four have to be one letter.
   unicode.nfd(folded).replace("\u{131}", "i").replace("i\u{307}", "i")
 }
-
-const blank_braille_cell: Char = '\u{2800}'
 
 // What a person sees of a name.
 fn appearance(name: Str) -> Text {
@@ -99,3 +100,19 @@ fn is_invisible(c: Char) -> Bool {
     or unicode.category(c) == :control
     or c is '\u{fff9}'..='\u{fffb}' | '\u{13430}'..='\u{1343f}'
 }
+
+// How the report and the statements show a name, in a table or outside one. `unicode.format_table`
+// does the same to each cell.
+pub fn as_printed(name: Str) -> Text {
+  if not name.chars.any(c => c.is_unsafe_to_print()) { return name }
+
+  var printed = ""
+  for c in name.chars {
+    if is_direction_mark(c) { continue }
+    printed.push_char(if c.is_unsafe_to_print() { replacement_char } else { c })
+  }
+
+  printed
+}
+
+fn is_direction_mark(c: Char) -> Bool { c is '\u{200e}' | '\u{200f}' | '\u{61c}' }

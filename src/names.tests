@@ -212,3 +212,10 @@ test "an invisible member is refused" {
   expect complaint("{headers.with_member}a,\u{200e},buy,5,1\n")
     == "member: can't be blank, on line 2"
 }
+
+test "a name is printed just as a table shows it, whatever character it has" {
+  for c in chars_in([(0, 0x10_ffff)]) {
+    name = "{c}a{c}"
+    expect "{as_printed(name)}\n" == unicode.format_table([[name]], [])
+  }
+}

@@ -4,6 +4,7 @@ import unicode
 import auction/orders { Order }
 import auction/settlement { Delivery, Line }
 import auction/statements { Statement }
+import ./names
 
 // The widest id that the other rows are padded to, in terminal columns.
 const widest_aligned_id = 80
@@ -18,8 +19,7 @@ pub fn render(outcome: Outcome) -> Text {
 
 // This is only given the statement, so nothing else about the week can reach the page.
 pub fn render_statement(statement: Statement) -> Text {
-  // A table of one cell shows the name as any other table would.
-  title = unicode.format_table([["Statement for {statement.member}"]], [])
+  title = "Statement for {names.as_printed(statement.member)}\n"
   settling = match statement.balance {
     :pays(amount) => {
       "{delivery_table("From", statement.deliveries, each => each.seller)}\nPays {amount}.\n"
@@ -96,5 +96,5 @@ fn aligned(rows: [List<Text>], alignments: [unicode.Align]) -> Text {
 
 fn has_short_id(row: List<Text>) -> Bool {
   // It's measured as it's shown, since a control character has no width until it's replaced.
-  unicode.display_width(unicode.format_table([[row[0]]], [])) <= widest_aligned_id
+  unicode.display_width(names.as_printed(row[0])) <= widest_aligned_id
 }
