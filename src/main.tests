@@ -2,12 +2,11 @@
 import auction { Outcome, Removal }
 import random
 import tasks
-import auction/amounts { Amount }
 import auction/draws { Auction }
 import auction/orders { Money, Order, Price, Step }
-import auction/settlement { Delivery }
 import server/scenarios { CommandResult, run_command, start_command, write_file }
 import ./headers
+import ./page_model { expected_report, unaligned }
 import ./spreadsheets { two_places }
 
 const week: [u8] = embed "../examples/week.csv"
@@ -19,6 +18,11 @@ pub fn with_tool(scene: fn()) {
     write_file("members.csv", members)
     scene()
   })
+}
+
+// What the command prints for some orders. This needs no simulated machine, so it's quicker.
+pub fn page_for(input: [u8], last_price: Price? = none, statement: Text? = none) -> Text {
+  output_for(input, Options { file: none, last_price, statement }).page
 }
 
 pub fn refusal(exit_code: u8, message: Str) -> CommandResult {
@@ -75,68 +79,6 @@ test "the report doesn't show members" with scenarios {
   })
 }
 
-test "a buyer's statement has its own orders, and who delivers to it" with scenarios {
-  expected = """
-    Statement for Ashby
-    Traded 80 lots at 11.80.
-
-    Order  Side  Limit  Quantity  Minimum   Filled
-    A1     buy   13.00        40        -       40
-    A2     buy   12.00        60       50  removed
-    A3     sell  13.01        45        -        0
-
-    From        Lots  Amount
-    Brook Mill    40  472.00
-
-    Pays 472.00.
-
-    """
-  with_tool(() => {
-    expect run_command("members.csv --last-price 11.80 --statement Ashby")
-      == CommandResult { stdout: expected }
-  })
-}
-
-test "a seller's statement has its own orders, and whom it delivers to" with scenarios {
-  expected = """
-    Statement for Brook Mill
-    Traded 80 lots at 11.80.
-
-    Order  Side  Limit  Quantity  Minimum  Filled
-    B1     sell  10.50        35        -      35
-    B2     buy   10.49        25        -       0
-    B3     sell  11.00        15        -      15
-
-    To          Lots  Amount
-    Ashby         40  472.00
-    Firth, Ltd    10  118.00
-
-    Receives 590.00.
-
-    """
-  with_tool(() => {
-    expect run_command("members.csv --last-price 11.80 --statement 'Brook Mill'")
-      == CommandResult { stdout: expected }
-  })
-}
-
-test "a member with no deliveries has nothing to settle" with scenarios {
-  input = "{headers.with_minimum}Mill,sell,10,5.00,10\nBig,buy,20,9.00,15\n"
-  expected = """
-    Statement for Big
-    Nothing traded.
-
-    Order  Side  Limit  Quantity  Minimum   Filled
-    Big    buy    9.00        20       15  removed
-
-    Nothing to settle.
-
-    """
-  with_tool(() => {
-    expect run_command("--statement Big", input) == CommandResult { stdout: expected }
-  })
-}
-
 test "an unknown member, or both options, ends with 2 and no output" with scenarios {
   with_tool(() => {
     name = each("Nobody", "ashby", "A1")
@@ -156,45 +98,6 @@ test "a member that could trade with itself ends with 1, and no output" with sce
   })
 }
 
-// The report's lines, with a bar in place of the spaces between cells.
-fn unaligned(printed: Str) -> List<Text> {
-  printed.lines().map(line => {
-    line.split_text("  ").filter(cell => not cell.is_blank()).map(cell => cell.trim()).join("|")
-  })
-}
-
-// What those lines should be. This calls none of the report's functions.
-fn expected_lines(outcome: Outcome) -> List<Text> {
-  var lines: List<Text> = ["Nothing traded."]
-  if outcome.trade is some(trade) {
-    noun = if trade.volume == 1 { "lot" } else { "lots" }
-    lines = ["Traded {trade.volume.with_commas()} {noun} at {two_places(trade.price)}."]
-  }
-
-  for (title, fills) in [("Buyer", outcome.buys), ("Seller", outcome.sells)] {
-    if not fills.is_empty() { lines.append(["", "{title}|Limit|Quantity|Minimum|Filled"]) }
-    for fill in fills {
-      lines.push("{fill.order.id}|{expected_terms(fill.order)}|{fill.lots}")
-    }
-  }
-
-  if not outcome.removals.is_empty() {
-    lines.append(["", "Removed|Side|Limit|Quantity|Minimum|Offered|At price"])
-  }
-
-  for Removal { order, price, offered } in outcome.removals {
-    side = if order.side == :buy { "buy" } else { "sell" }
-    lines.push("{order.id}|{side}|{expected_terms(order)}|{offered}|{two_places(price)}")
-  }
-
-  lines
-}
-
-fn expected_terms(order: Order) -> Text {
-  minimum = if order.minimum > 1 { "{order.minimum}" } else { "-" }
-  "{two_places(order.limit)}|{order.quantity}|{minimum}"
-}
-
 // Runs the command on a drawn auction, and returns the outcome that its report has to show.
 fn check_drawn_auction(seed: Int, most_orders: Int) -> Outcome {
   var rng = random.new(seed)
@@ -205,7 +108,7 @@ fn check_drawn_auction(seed: Int, most_orders: Int) -> Outcome {
   run = run_command(option, input: spreadsheets.write(edit rng, orders))
   outcome = auction.clear(orders, last_price)
   expect run.exit_code == 0 and run.stderr == ""
-  expect unaligned(run.stdout) == expected_lines(outcome)
+  expect unaligned(run.stdout) == expected_report(outcome)
   outcome
 }
 
@@ -233,59 +136,10 @@ test "the report is right in auctions of every kind" with scenarios {
   })
 }
 
-// What a statement's lines should be, given only what its member may know.
-fn expected_statement(
-  member: Str,
-  orders: [Order],
-  outcome: Outcome,
-  own: [Delivery],
-) -> List<Text> {
-  var lines: List<Text> = ["Statement for {member}", expected_lines(outcome)[0], ""]
-  lines.push("Order|Side|Limit|Quantity|Minimum|Filled")
-  var total = 0
-  for order in orders {
-    fill = (outcome.buys + outcome.sells).first_where(each => each.order == order)?.lots
-    filled = if fill is some(lots) { "{lots}" } else { "removed" }
-    lines.push("{order.id}|{order.side.name}|{expected_terms(order)}|{filled}")
-    total += fill else 0
-  }
-
-  first = own.first() else return lines + ["", "Nothing to settle."]
-  is_buyer = first.buyer == member
-  lines.append(["", "{if is_buyer { "From" } else { "To" }}|Lots|Amount"])
-  for Delivery { seller, buyer, lots, price } in own {
-    lines.push("{if is_buyer { seller } else { buyer }}|{lots}|{Amount.of(lots, price)}")
-  }
-
-  lines + ["", "{if is_buyer { "Pays" } else { "Receives" }} {Amount.of(total, first.price)}."]
-}
-
-test "a statement has its member's orders and deliveries, and nothing else" (seed: Int) {
-  var rng = random.new(seed)
-  Auction { orders, last_price } = draws.week(edit rng, most_orders: 25)
-  input = spreadsheets.write(edit rng, orders)
-  settled = Settlement.of(orders, last_price)
-  for member, own_orders in orders.group_by(order => "{order.member?.value else order.id}") {
-    own = settled.deliveries.filter(each => each.seller == member or each.buyer == member)
-    printed = output_for(input, Options { file: none, last_price, statement: member }).page
-    expect unaligned(printed) == expected_statement(member, own_orders, settled.outcome, own)
-  }
-}
-
-test "a name can't add a line to a statement, or pad its other rows" {
-  long = "x".repeat(10_000)
-  input = "{headers.plain}\"a\u{b}b\u{200e}\",buy,3,2\n\"c\u{2028}d\",sell,2,2\n{long},sell,1,2\n"
-  printed =
-    output_for(input, Options { file: none, last_price: none, statement: "a\u{b}b\u{200e}" }).page
-  expect printed.starts_with("Statement for a\u{fffd}b\n")
-  expect printed.contains("\nc\u{fffd}d      2    4.00\n{long}  1  2.00\n")
-}
-
 test "one long id doesn't pad every other row" {
   rows = List.filled_by(1000, at => "b{at},buy,1,1\n").join("")
   id = each("x", "\u{1}").repeat(10_000)
-  options = Options { file: none, last_price: none, statement: none }
-  expect output_for("{headers.plain}x{id},buy,1,1\n{rows}", options).page.size < 100_000
+  expect page_for("{headers.plain}x{id},buy,1,1\n{rows}").size < 100_000
 }
 
 test "with ids of any length, the report is complete and in proportion to the orders" (seed: Int) {
@@ -297,7 +151,7 @@ test "with ids of any length, the report is complete and in proportion to the or
 
   outcome = auction.clear(orders, none)
   printed = report.render(outcome)
-  expect unaligned(printed) == expected_lines(outcome)
+  expect unaligned(printed) == expected_report(outcome)
 
   // Apart from its id, the widest row has five numbers of 20 characters, a side and some padding.
   expect printed.size <= orders.sum(order => order.id.size) + 200 * printed.lines().size
@@ -393,8 +247,7 @@ test "damaged input doesn't crash or hang the program" (position: u16, new_byte:
   var input = copy week
   index = Int(position) % input.size
   if new_byte is some(byte) { input[index] = byte } else { input.truncate(index) }
-  options = Options { file: none, last_price: 11.80, statement: none }
   _ = tasks.isolated(limits: tasks.Limits { cpu: :total(1s), memory: 1 << 28 }, () => {
-    output_for(input, options).page catch e { "{e}" }
+    page_for(input, last_price: 11.80) catch e { "{e}" }
   })
 }
