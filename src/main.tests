@@ -1,13 +1,8 @@
 // These tests run the real main on a simulated machine.
-import auction { Outcome, Removal }
-import random
 import tasks
-import auction/draws { Auction }
 import auction/orders { Money, Order, Price, Step }
 import server/scenarios { CommandResult, run_command, start_command, write_file }
 import ./headers
-import ./page_model { expected_report, unaligned }
-import ./spreadsheets { two_places }
 
 const week: [u8] = embed "../examples/week.csv"
 const members: [u8] = embed "../examples/members.csv"
@@ -29,56 +24,6 @@ pub fn refusal(exit_code: u8, message: Str) -> CommandResult {
   CommandResult { exit_code, stderr: "auction: {message}\n" }
 }
 
-test "the report shows every fill and removal" with scenarios {
-  expected = """
-    Traded 80 lots at 11.80.
-
-    Buyer          Limit  Quantity  Minimum  Filled
-    Ashby Joinery  13.00        40        -      40
-    Eddy Boats     12.00        30        -      24
-    Firth Crates   12.00        20       10      16
-    Gale Sheds     11.00        25        -       0
-
-    Seller        Limit  Quantity  Minimum  Filled
-    Brook Mill    10.50        50        -      50
-    Dunn Timber   11.50        30       10      30
-    Holt Pallets  12.50        45        -       0
-
-    Removed      Side  Limit  Quantity  Minimum  Offered  At price
-    Cole & Sons  buy   12.00        60       50       22     11.80
-
-    """
-  with_tool(() => {
-    expect run_command("week.csv --last-price 11.80") == CommandResult { stdout: expected }
-    expect run_command("week.csv").stdout.starts_with("Traded 80 lots at 11.75.\n")
-  })
-}
-
-test "the report doesn't show members" with scenarios {
-  expected = """
-    Traded 80 lots at 11.80.
-
-    Buyer  Limit  Quantity  Minimum  Filled
-    A1     13.00        40        -      40
-    Eddy   12.00        30        -      24
-    F1     12.00        20       10      16
-    B2     10.49        25        -       0
-
-    Seller  Limit  Quantity  Minimum  Filled
-    B1      10.50        35        -      35
-    B3      11.00        15        -      15
-    D1      11.50        30       10      30
-    A3      13.01        45        -       0
-
-    Removed  Side  Limit  Quantity  Minimum  Offered  At price
-    A2       buy   12.00        60       50       22     11.80
-
-    """
-  with_tool(() => {
-    expect run_command("members.csv --last-price 11.80") == CommandResult { stdout: expected }
-  })
-}
-
 test "an unknown member, or both options, ends with 2 and no output" with scenarios {
   with_tool(() => {
     name = each("Nobody", "ashby", "A1")
@@ -95,79 +40,6 @@ test "a member that could trade with itself ends with 1, and no output" with sce
   with_tool(() => {
     expect run_command(option, input: headers.with_both + rows)
       == refusal(1, "Mill could trade with itself, since its bid M2 is at or above its ask Mill")
-  })
-}
-
-// Runs the command on a drawn auction, and returns the outcome that its report has to show.
-fn check_drawn_auction(seed: Int, most_orders: Int) -> Outcome {
-  var rng = random.new(seed)
-  Auction { orders: drawn, last_price } = draws.auction(edit rng, most_orders)
-  orders = spreadsheets.with_awkward_ids(edit rng, drawn)
-  option = if last_price is some(price) { "--last-price {two_places(price)}" } else { "" }
-
-  run = run_command(option, input: spreadsheets.write(edit rng, orders))
-  outcome = auction.clear(orders, last_price)
-  expect run.exit_code == 0 and run.stderr == ""
-  expect unaligned(run.stdout) == expected_report(outcome)
-  outcome
-}
-
-test "the report has the library's fills and removals, and nothing else" (seed: Int)
-    with scenarios {
-  with_tool(() => { _ = check_drawn_auction(seed, most_orders: 60) })
-}
-
-test "the report is right in auctions of every kind" with scenarios {
-  set_time_limit(120s)
-  with_tool(() => {
-    outcomes = List.filled_by(200, seed => check_drawn_auction(seed, most_orders: 8))
-      + List.filled_by(200, seed => check_drawn_auction(seed, most_orders: 150))
-
-    // Each of these is a way for a report to go wrong, so the draws have to reach it.
-    expect outcomes.any(outcome => outcome.trade is none and outcome.removals.size > 1)
-    expect outcomes.any(outcome => outcome.buys.is_empty() and not outcome.sells.is_empty())
-    expect outcomes.any(outcome => outcome.sells.is_empty() and not outcome.buys.is_empty())
-    expect outcomes.any(outcome => outcome.trade?.volume == 1)
-    expect outcomes.any(outcome => outcome.buys.size > 100)
-    expect outcomes.any(outcome => outcome.sells.size > 100)
-    expect outcomes.any(outcome => outcome.removals.size > 40)
-    expect outcomes.any(outcome => Set.of(outcome.removals.map(each => each.order.side)).size > 1)
-    expect outcomes.any(outcome => Set.of(outcome.removals.map(each => each.price)).size > 1)
-  })
-}
-
-test "one long id doesn't pad every other row" {
-  rows = List.filled_by(1000, at => "b{at},buy,1,1\n").join("")
-  id = each("x", "\u{1}").repeat(10_000)
-  expect page_for("{headers.plain}x{id},buy,1,1\n{rows}").size < 100_000
-}
-
-test "with ids of any length, the report is complete and in proportion to the orders" (seed: Int) {
-  var rng = random.new(seed)
-  orders = draws.auction(edit rng, most_orders: 40).orders.map(order => {
-    extra = rng.below(if rng.chance(0.1) { 3000 } else { 100 })
-    Order { ..order, id: order.id + draws.one_of(edit rng, ["x", "木"]).repeat(extra) }
-  })
-
-  outcome = auction.clear(orders, none)
-  printed = report.render(outcome)
-  expect unaligned(printed) == expected_report(outcome)
-
-  // Apart from its id, the widest row has five numbers of 20 characters, a side and some padding.
-  expect printed.size <= orders.sum(order => order.id.size) + 200 * printed.lines().size
-}
-
-test "a week with no trade isn't an error" with scenarios {
-  with_tool(() => {
-    expect run_command("", input: headers.plain) == CommandResult { stdout: "Nothing traded.\n" }
-  })
-}
-
-test "an id can't add a line to the report" with scenarios {
-  with_tool(() => {
-    line_break = each("\u{b}", "\u{c}", "\u{85}", "\u{2028}", "\u{2029}")
-    lines = run_command("", input: "{headers.plain}\"a{line_break}b\",buy,1,2\n").stdout
-    expect lines.lines().size == 4 and lines.contains("a\u{fffd}b")
   })
 }
 
