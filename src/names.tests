@@ -1,7 +1,9 @@
 // Names are tried in whole files, so that each column is seen to get the right comparison.
 import random
 import auction/draws
+import server/scenarios { run_command }
 import ./headers
+import ./main { refusal, with_tool }
 import ./order_file { complaint }
 
 // Each has two spellings that look the same in the report, and look like no other's.
@@ -16,30 +18,16 @@ table Glyph   | usual: Str | other: Str {
   broken      | "c\td"     | "c\u{2028}d"
 }
 
-test "two spellings of an id are refused exactly if they look the same" (
-  first: List<Glyph>,
-  second: List<Glyph>,
-) {
-  start = each(Glyph.all)
-  a = [start] + first
-  for b in [a, [start] + second, second + [start]] {
-    usual = a.map(glyph => glyph.usual).join("")
-    other = b.map(glyph => glyph.other).join("")
-    expect complaint(
-      "{headers.with_minimum}{usual},buy,5,1,\nz,buy,5,1,\n{other} \u{200e},sell,5,1,\n"
-    ) == if a == b { "id: looks the same as line 2's, on line 4" } else { "accepted" }
-  }
-}
-
-test "members that look the same are refused, even if one is taken from an id" {
-  glyph = each(Glyph.all)
-  (first, second) = each(
-    ("x,{glyph.usual}", "y,{glyph.other}"),
-    ("{glyph.usual},", "y,{glyph.other}"),
-    ("x,{glyph.usual}", "{glyph.other},"),
-  )
-  expect complaint("{headers.with_member}{first},buy,5,1\n{second},buy,5,1\n")
-    == "member: looks the same as line 2's, on line 3"
+// Each is one letter as it might be typed, and no other's.
+table Letter | usual: Str | others: [Str] {
+  latin      | "a"        | ["A"]
+  accented   | "\u{e4}"   | ["\u{c4}", "A\u{308}", "a\u{200d}\u{308}"]
+  cyrillic   | "\u{430}"  | ["\u{410}"]
+  greek      | "\u{3c3}"  | ["\u{3a3}", "\u{3c2}"]
+  german     | "\u{df}"   | ["SS", "\u{1e9e}"]
+  turkish    | "i"        | ["I", "\u{130}", "\u{131}"]
+  two_words  | "b c"      | ["B  C", "b\tc", "b \u{7f} c", "B\u{2800}\u{a0}\u{2028}c"]
+  one_word   | "bc"       | ["Bc", "b\u{202c}C"]
 }
 
 // The characters that show as nothing: the controls that aren't spaces, Unicode's default ignorable
@@ -101,6 +89,64 @@ fn complaint_about(column: Str, first: Str, second: Str) -> Text {
   )
 }
 
+test "the report can't have two fills under one name, or one under no name" with scenarios {
+  with_tool(() => {
+    expect run_command("", input: "{headers.plain}Ann,buy,5,1\nAnn\u{200e},buy,5,1\ns,sell,10,1\n")
+      == refusal(1, "id: looks the same as line 2's, on line 3")
+    expect run_command("", input: "{headers.plain}\u{200e},buy,5,1\ns,sell,10,1\n")
+      == refusal(1, "id: can't be blank, on line 2")
+  })
+}
+
+test "an invisible character can't keep an order off its member's statement" with scenarios {
+  rows = "A1,Ann,buy,10,12.00\nA2,Ann\u{202c},buy,5,12.00\nM1,Mill,sell,15,5.00\n"
+  with_tool(() => {
+    expect run_command("--statement Ann", input: headers.with_member + rows)
+      == refusal(1, "member: looks the same as line 2's, on line 3")
+  })
+}
+
+test "a blank Braille cell isn't an id" with scenarios {
+  with_tool(() => {
+    expect run_command("", input: "{headers.plain}\u{2800},buy,10,12.00\nMill,sell,10,5.00\n")
+      == refusal(1, "id: can't be blank, on line 2")
+  })
+}
+
+test "a slip in typing can't make a member trade with itself" with scenarios {
+  rows = "B1,Brook Mill,buy,10,12.00\nB2,brook  mill,sell,10,5.00\n"
+  with_tool(() => {
+    expect run_command("--deliveries", input: headers.with_member + rows)
+      == refusal(1, "member: looks the same as line 2's, on line 3")
+  })
+}
+
+test "two spellings of an id are refused exactly if they look the same" (
+  first: List<Glyph>,
+  second: List<Glyph>,
+) {
+  start = each(Glyph.all)
+  a = [start] + first
+  for b in [a, [start] + second, second + [start]] {
+    usual = a.map(glyph => glyph.usual).join("")
+    other = b.map(glyph => glyph.other).join("")
+    expect complaint(
+      "{headers.with_minimum}{usual},buy,5,1,\nz,buy,5,1,\n{other} \u{200e},sell,5,1,\n"
+    ) == if a == b { "id: looks the same as line 2's, on line 4" } else { "accepted" }
+  }
+}
+
+test "members that look the same are refused, even if one is taken from an id" {
+  glyph = each(Glyph.all)
+  (first, second) = each(
+    ("x,{glyph.usual}", "y,{glyph.other}"),
+    ("{glyph.usual},", "y,{glyph.other}"),
+    ("x,{glyph.usual}", "{glyph.other},"),
+  )
+  expect complaint("{headers.with_member}{first},buy,5,1\n{second},buy,5,1\n")
+    == "member: looks the same as line 2's, on line 3"
+}
+
 test "no invisible character makes a name, or tells two apart" {
   column = each("id", "member")
   for c in chars_in(invisible) {
@@ -146,18 +192,6 @@ test "two names that are printed alike are refused, whatever U+FFFD stands for i
         == "{column}: looks the same as line 2's, on line 3"
     }
   }
-}
-
-// Each is one letter as it might be typed, and no other's.
-table Letter | usual: Str | others: [Str] {
-  latin      | "a"        | ["A"]
-  accented   | "\u{e4}"   | ["\u{c4}", "A\u{308}", "a\u{200d}\u{308}"]
-  cyrillic   | "\u{430}"  | ["\u{410}"]
-  greek      | "\u{3c3}"  | ["\u{3a3}", "\u{3c2}"]
-  german     | "\u{df}"   | ["SS", "\u{1e9e}"]
-  turkish    | "i"        | ["I", "\u{130}", "\u{131}"]
-  two_words  | "b c"      | ["B  C", "b\tc", "b \u{7f} c", "B\u{2800}\u{a0}\u{2028}c"]
-  one_word   | "bc"       | ["Bc", "b\u{202c}C"]
 }
 
 test "two spellings of a member are refused exactly if they have the same letters and words" (

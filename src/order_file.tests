@@ -1,7 +1,9 @@
 import random
 import auction/draws
 import auction/samples { buy, sell }
+import server/scenarios { run_command }
 import ./headers
+import ./main { refusal, with_tool }
 import ./spreadsheets
 
 pub fn complaint(text: Str) -> Text {
@@ -82,6 +84,14 @@ test "a quote that's left open can't swallow the orders after it" {
   rows = [`"Ashby,buy,5,1,`, "Brook,buy,7,9,", `Pipes 3",sell,5,1,`].join("\n")
   expect complaint(headers.with_minimum + rows)
     == "a quote is still open at the end of the line, on line 2"
+}
+
+test "two stray quotes can't swallow an order whose line ends in a lone CR" with scenarios {
+  rows = "\"Ann,buy,10,12.00\rPipe 3\",buy,10,9.00\nMill,sell,10,5.00\n"
+  with_tool(() => {
+    expect run_command("", input: headers.plain + rows)
+      == refusal(1, "a quote is still open at the end of the line, on line 2")
+  })
 }
 
 // Puts two quotes at each pair of cell edges. The file has to be refused, or keep all of its
