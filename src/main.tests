@@ -58,6 +58,14 @@ test "an unknown member, or both options, ends with 2 and no output" with scenar
   })
 }
 
+test "--statement takes a member's name in its exact case" with scenarios {
+  rows = "A1,Ann,buy,10,12.00\nM1,Mill,sell,10,5.00\n"
+  with_tool(() => {
+    expect run_command("--statement ann", input: headers.with_member + rows)
+      == refusal(2, "--statement: the member ann has no order")
+  })
+}
+
 test "a bad option or a missing file ends with 2" with scenarios {
   with_tool(() => {
     expect run_command("x") == refusal(2, `"x": no such file or folder`)

@@ -121,6 +121,21 @@ test "a slip in typing can't make a member trade with itself" with scenarios {
   })
 }
 
+test "a dotless i doesn't make another member" with scenarios {
+  rows = "K1,K\u{131}r,buy,1,2.00\nK2,Kir,sell,1,2.00\n"
+  with_tool(() => {
+    expect run_command("--deliveries", input: headers.with_member + rows)
+      == refusal(1, "member: looks the same as line 2's, on line 3")
+  })
+}
+
+test "a tab and an escape don't tell two ids apart, since they're printed alike" with scenarios {
+  with_tool(() => {
+    expect run_command("", input: "{headers.plain}a\tb,buy,1,2.00\na\u{1b}b,sell,1,2.00\n")
+      == refusal(1, "id: looks the same as line 2's, on line 3")
+  })
+}
+
 test "two spellings of an id are refused exactly if they look the same" (
   first: List<Glyph>,
   second: List<Glyph>,

@@ -1,7 +1,7 @@
 import random
 import auction/draws
 import auction/samples { buy, sell }
-import server/scenarios { run_command }
+import server/scenarios { CommandResult, run_command, write_file }
 import ./headers
 import ./main { refusal, with_tool }
 import ./spreadsheets
@@ -19,6 +19,37 @@ test "each row is an order, and a blank minimum accepts any fill" {
 
 test "a spreadsheet's file is read, with its columns in any order and no minimums" {
   expect parse("\u{feff}Limit, ID ,Side,Quantity\r\n2, a , buy ,5\r\n,,,\r\n") == [buy("a", 5, 2)]
+}
+
+test "the command clears a spreadsheet's file, with its rows' order as their times" with scenarios {
+  rows = [
+    "\u{feff}Limit, ID ,Side,Quantity",
+    "4, Pit ,sell,3",
+    "4.00,Mill,sell,5",
+    ",,,",
+    `4.0,"Yard, Ltd",sell,5`,
+    "4,Kiln,sell,5",
+    "3.5,Cheap,sell,2",
+    "6,Ann,buy,8",
+  ]
+  expected = """
+    Traded 8 lots at 4.50.
+
+    Buyer  Limit  Quantity  Minimum  Filled
+    Ann     6.00         8        -       8
+
+    Seller     Limit  Quantity  Minimum  Filled
+    Cheap       3.50         2        -       2
+    Pit         4.00         3        -       1
+    Mill        4.00         5        -       2
+    Yard, Ltd   4.00         5        -       2
+    Kiln        4.00         5        -       1
+
+    """
+  with_tool(() => {
+    write_file("saved.csv", "{rows.join("\r\n")}\r\n")
+    expect run_command("saved.csv --last-price 4.50") == CommandResult { stdout: expected }
+  })
 }
 
 test "a byte-order mark is ignored, even if a second program added another" {
@@ -145,6 +176,15 @@ test "a bad header is refused" {
   expect complaint("id,side,quantity,limit,Limit\n") == "two columns have the same name, on line 1"
   expect complaint("id,side,quantity,limit,minimun\n")
     == `unknown column "minimun" (the columns are id, member, side, quantity, limit, minimum)`
+}
+
+test "a misspelled heading can't drop everybody's minimum" with scenarios {
+  input = "id,side,quantity,limit,minimun\nAnn,buy,10,12.00,10\nMill,sell,5,5.00,\n"
+  columns = "id, member, side, quantity, limit, minimum"
+  with_tool(() => {
+    expect run_command("", input)
+      == refusal(1, "unknown column \"minimun\" (the columns are {columns})")
+  })
 }
 
 table BadRow     | cells: Str       | message: Str {

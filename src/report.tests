@@ -85,6 +85,24 @@ test "a week with no trade isn't an error" with scenarios {
   })
 }
 
+test "a short order is listed with its share, and the price that was tried" {
+  rows = ["Ten,buy,10,4.00,10", "Six,buy,6,4.00,6", "Mill,sell,10,3.00,"]
+  expected = """
+    Traded 6 lots at 3.50.
+
+    Buyer  Limit  Quantity  Minimum  Filled
+    Six     4.00         6        6       6
+
+    Seller  Limit  Quantity  Minimum  Filled
+    Mill     3.00        10        -       6
+
+    Removed  Side  Limit  Quantity  Minimum  Offered  At price
+    Ten      buy    4.00        10       10        6      3.50
+
+    """
+  expect report_on(rows, last_price: none) == expected
+}
+
 test "a bid that's out of reach doesn't set the price" {
   rows = ["Mill,sell,10,5.00,", "Ann,buy,10,12.00,", "Big,buy,5000,11.99,5000"]
   expected = """

@@ -218,6 +218,15 @@ test "a price that goes to the further multiple comes with a warning" with scena
   })
 }
 
+test "a price that's halfway and has to go up comes with a warning" with scenarios {
+  input = "{headers.plain}mill,buy,4,9.00\nMill,sell,4,6.01\n"
+  expected = "seller,buyer,lots,price,amount\nMill,mill,4,6.50,26.00\n"
+  with_tool(() => {
+    expect run_command("--deliveries --last-price 6.25 --round-to 0.50", input)
+      == CommandResult { stdout: expected, stderr: rounding_warning("0.50", "6.50") }
+  })
+}
+
 test "every page warns just when the price isn't the nearest multiple" with scenarios {
   set_time_limit(120s)
   option = each("", "--deliveries", "--statement Low")

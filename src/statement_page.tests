@@ -89,3 +89,26 @@ test "a name can't add a line to a statement, or pad its other rows" {
   expect printed.starts_with("Statement for a\u{fffd}b\n")
   expect printed.contains("\nc\u{fffd}d      2    4.00\n{long}  1  2.00\n")
 }
+
+test "a partner's name is made safe to print, and one of 81 columns isn't lined up" with scenarios {
+  long = "L".repeat(81)
+  rows = "Ann,buy,3,2.00\nBrook\tMill\u{200e},sell,2,2.00\n{long},sell,1,2.00\n"
+  expected = """
+    Statement for Ann
+    Traded 3 lots at 2.00.
+
+    Order  Side  Limit  Quantity  Minimum  Filled
+    Ann    buy    2.00         3        -       3
+
+    From        Lots  Amount
+    Brook\u{fffd}Mill     2    4.00
+    {long}  1  2.00
+
+    Pays 6.00.
+
+    """
+  with_tool(() => {
+    expect run_command("--statement Ann", input: headers.plain + rows)
+      == CommandResult { stdout: expected }
+  })
+}
