@@ -333,7 +333,8 @@ Nothing about the command is proved. These are only tested:
 
 As a check on the claims themselves, `clear` is compared with a slow model, on drawn auctions of up
 to 250 orders, with quantities and limits up to the largest allowed. Rounding is compared on 10,000
-small auctions. test/run.sh runs the built command on 100,000 orders, and adds up its report, and
-rounds the price of as many. test/reach.sh runs it on 10,000 that are out of reach. test/settle.sh
+small auctions. test/report.sh runs the built command on 100,000 orders, and adds up its report.
+test/rounding.sh rounds the price of as many, and test/failed_writes.sh gives it full streams.
+test/reach.sh runs it on 10,000 that are out of reach. test/settle.sh
 settles a million orders, and adds up each member's deliveries. test/library.sh adds the library to
 a new project, and calls it from there.
