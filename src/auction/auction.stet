@@ -16,8 +16,8 @@ import ./pricing {
 import ./queues { Queue, filter_keeps_order, has_true_times, keeps_time }
 import ./rationing { lots_ahead, ration, share_of }
 import ./reach {
-  OutOfReach, has_none_to_go, has_none_ahead, is_out_of_reach, lots_within_reach, next_out_of_reach,
-  is_to_blame, reaches,
+  OutOfReach, has_none_out_of_reach, has_none_ahead, is_out_of_reach, lots_within_reach,
+  next_out_of_reach, crosses_all_out_of_reach, reaches,
 }
 import ./sharing { is_even_handed }
 
@@ -71,8 +71,8 @@ pub fn clear(orders: [Order], last_price: Price?, round_to: Step = 0.01) -> Outc
     not is_malformed(orders) and crosses_itself(member, bid, ask, orders)
   }
 
-  claim if succeeds { result.is_fair() }
-  claim if succeeds and round_to == 0.01 { result.keeps_rules(last_price) }
+  claim if succeeds { result.keeps_rules_except_final_tie() }
+  claim if succeeds and round_to == 0.01 { result.keeps_rules_before_rounding(last_price) }
 
   // No member trades with itself, or both buys and sells.
   claim if succeeds { result.keeps_members_apart() } by { no_cross_keeps_apart(result, orders) }
@@ -107,7 +107,7 @@ pub fn clear(orders: [Order], last_price: Price?, round_to: Step = 0.01) -> Outc
     fail :own_cross(orders[bid].owner(), orders[bid].id, orders[ask].id)
   }
 
-  outcome = settle(buys, sells, last_price, proof_only(orders))
+  outcome = clear_queues(buys, sells, last_price, proof_only(orders))
   proof no_order_is_lost(outcome, orders, last_price)
   outcome.rounded(round_to)
 }
@@ -132,7 +132,7 @@ fn repeated_id(orders: [Order]) -> Id? {
 // Prices and rations again after each removal, until every minimum is met or nothing trades. No
 // price is tried while an order is out of reach.
 // `submitted` is only for the claims, and isn't passed when the program runs.
-fn settle(
+fn clear_queues(
   take buys: Queue,
   take sells: Queue,
   last_price: Price?,
@@ -142,12 +142,12 @@ fn settle(
   proved require are_queues_for(buys, sells, submitted)
   proved require has_true_times(buys, submitted) and has_true_times(sells, submitted)
   claim none_out_of_reach(remaining(submitted, result.removals))
-  claim result.keeps_rules(last_price)
+  claim result.keeps_rules_before_rounding(last_price)
   claim result.serves(remaining(submitted, result.removals))
   claim removals_are_due(result.removals, submitted, last_price)
 
   var removals = List<Removal>()
-  var just_short: Order? = none  // The last order that was removed, if a try removed it.
+  var removed_by_last_try: Order? = none
   loop {
     decreases buys.orders.size + sells.orders.size
 
@@ -155,11 +155,12 @@ fn settle(
     invariant removals_are_due(removals, submitted, last_price)
     invariant are_queues_for(buys, sells, remaining(submitted, removals))
     invariant has_true_times(buys, submitted) and has_true_times(sells, submitted)
-    invariant is_to_blame(buys, sells, just_short) and is_to_blame(sells, buys, just_short)
+    invariant crosses_all_out_of_reach(removed_by_last_try, buys, sells)
+      and crosses_all_out_of_reach(removed_by_last_try, sells, buys)
 
     spec earlier = removals
     spec book = remaining(submitted, removals)
-    if next_out_of_reach(buys, sells, just_short) is some(found) {
+    if next_out_of_reach(buys, sells, removed_by_last_try) is some(found) {
       order = if found.side == :buy {
         proof out_of_reach_is_due(buys, sells, found, submitted, removals, last_price)
         proof removal_keeps_queues(buys, sells, found.at, book)
@@ -171,7 +172,7 @@ fn settle(
       }
 
       removals.push(Removal { price: order.limit, offered: found.lots, order })
-      just_short = none
+      removed_by_last_try = none
       proof one_more_removal(earlier, removals[earlier.size], submitted, last_price)
       continue
     }
@@ -203,7 +204,7 @@ fn settle(
       }
     }
 
-    just_short = removals.last()?.order
+    removed_by_last_try = removals.last()?.order
     proof only_the_removed_is_lost(buys, sells, book, removals[earlier.size].order)
     proof one_more_removal(earlier, removals[earlier.size], submitted, last_price)
   }

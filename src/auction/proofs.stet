@@ -174,7 +174,7 @@ proof fn reach_carries_over(order: Order, other: Queue, book: [Order]) {
 
 proof fn all_are_within_reach(buys: Queue, sells: Queue, book: [Order]) {
   require buys.side == :buy, sells.side == :sell, are_queues_for(buys, sells, book)
-  require has_none_to_go(buys, sells), has_none_to_go(sells, buys)
+  require has_none_out_of_reach(buys, sells), has_none_out_of_reach(sells, buys)
   claim none_out_of_reach(book)
 
   prove every order in book { not is_out_of_reach(order, book) } by {
@@ -201,7 +201,7 @@ proof fn only_the_removed_is_lost(buys: Queue, sells: Queue, book: [Order], gone
   require buys.side == :buy, sells.side == :sell, are_queues_for(buys, sells, rest)
   require none_out_of_reach(book)
 
-  claim is_to_blame(buys, sells, gone) and is_to_blame(sells, buys, gone)
+  claim crosses_all_out_of_reach(gone, buys, sells) and crosses_all_out_of_reach(gone, sells, buys)
 
   unfold none_out_of_reach(book)
   prove every order in buys.orders {
@@ -365,7 +365,7 @@ proof fn no_order_is_lost(outcome: Outcome, submitted: [Order], last_price: Pric
 
 // A bid and an ask that both trade both accept the price, so they cross.
 proof fn no_cross_keeps_apart(outcome: Outcome, submitted: [Order]) {
-  require outcome.is_fair(), is_permutation(outcome.all_orders(), submitted)
+  require outcome.keeps_rules_except_final_tie(), is_permutation(outcome.all_orders(), submitted)
   require not has_own_cross(submitted)
   claim outcome.keeps_members_apart()
 

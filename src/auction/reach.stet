@@ -23,8 +23,12 @@ pub data OutOfReach { side: Side, at: Size, lots: Lots }
 // as `removed`. Only the orders that it crossed have lost any lots, so the rest aren't looked at.
 pub fn next_out_of_reach(buys: Queue, sells: Queue, removed: Order?) -> OutOfReach? {
   require buys.side == :buy and sells.side == :sell
-  proved require is_to_blame(buys, sells, removed) and is_to_blame(sells, buys, removed)
-  claim if result is none { has_none_to_go(buys, sells) and has_none_to_go(sells, buys) }
+  proved require crosses_all_out_of_reach(removed, buys, sells)
+    and crosses_all_out_of_reach(removed, sells, buys)
+  claim if result is none {
+    has_none_out_of_reach(buys, sells) and has_none_out_of_reach(sells, buys)
+  }
+
   claim if result is some(found) and found.side == :buy {
     found.is_first_in(buys, sells) and has_none_ahead(sells, buys, urgency(buys, found.at))
   }
@@ -47,11 +51,11 @@ fn urgency(queue: Queue, at: Size) -> (Int, Int) {
 
 fn next_on_side(own: Queue, other: Queue, removed: Order?) -> OutOfReach? {
   require own.side != other.side
-  proved require is_to_blame(own, other, removed)
+  proved require crosses_all_out_of_reach(removed, own, other)
   claim if result is some(found) {
     found.is_first_in(own, other)
   } else {
-    has_none_to_go(own, other)
+    has_none_out_of_reach(own, other)
   }
 
   // An order that doesn't cross the other side's best has nothing within reach.
@@ -94,15 +98,16 @@ fn next_on_side(own: Queue, other: Queue, removed: Order?) -> OutOfReach? {
 
 // The rest are terms and a lemma for the claims above.
 
-// Whether every order in `own` that's out of reach could reach `removed`, if that's given.
-pub spec fn is_to_blame(own: Queue, other: Queue, removed: Order?) -> Bool {
+// Whether `removed` crosses every order in `own` that's out of reach, so that a search can skip the
+// orders that it doesn't cross. If it's none, a search skips nothing, and this always holds.
+pub spec fn crosses_all_out_of_reach(removed: Order?, own: Queue, other: Queue) -> Bool {
   gone = removed else return true
   every order in own.orders {
     if is_out_of_reach(order, other.orders) { reaches(order, gone) }
   }
 }
 
-pub spec fn has_none_to_go(own: Queue, other: Queue) -> Bool {
+pub spec fn has_none_out_of_reach(own: Queue, other: Queue) -> Bool {
   every order in own.orders { not is_out_of_reach(order, other.orders) }
 }
 

@@ -4,8 +4,8 @@ part of auction
 // Moves the price to the nearest multiple of the step that's allowed, or the lower of two that are
 // as near. If no multiple is allowed, it stays.
 fn Outcome.rounded(take self, step: Step) -> Outcome {
-  proved require @is_fair()
-  claim result.is_rounding_of(old self, step) and result.is_fair()
+  proved require @keeps_rules_except_final_tie()
+  claim result.is_rounding_of(old self, step) and result.keeps_rules_except_final_tie()
   claim if step == 0.01 { result == old self }
 
   trade = @trade else return self
@@ -49,7 +49,7 @@ pub fn Outcome.misses_nearest_multiple(self, step: Step) -> Bool {
 // Whether another price would trade as much, and leave as little demand. It has to suit the same
 // buyers, even those that get nothing, and every seller that trades.
 fn Outcome.allows_move(self, cleared: Price, other: Price) -> Bool {
-  proved require @is_fair() and @trade?.price == cleared
+  proved require @keeps_rules_except_final_tie() and @trade?.price == cleared
   claim result == are_as_good(other, cleared, orders_in(@buys), orders_in(@sells))
 
   @buys.all(fill => (fill.order.limit >= other) == (fill.order.limit >= cleared))

@@ -55,8 +55,9 @@ spec fn Removal.is_justified(self) -> Bool {
   0 < @offered < @order.minimum and @order.accepts(@price)
 }
 
-// The rules that hold whether or not the price is rounded.
-spec fn Outcome.is_fair(self) -> Bool {
+// The rules that hold whether or not the price is rounded. They leave out only the final tie
+// between prices that trade as much and leave as little demand, which rounding may override.
+spec fn Outcome.keeps_rules_except_final_tie(self) -> Bool {
   @is_balanced()
     and keeps_terms(@buys, :buy, @trade)
     and keeps_terms(@sells, :sell, @trade)
@@ -68,9 +69,10 @@ spec fn Outcome.is_fair(self) -> Bool {
     and every removal in @removals { removal.is_justified() }
 }
 
-// Until it's rounded, the price also breaks the final tie by last week's, or by the middle.
-spec fn Outcome.keeps_rules(self, last_price: Price?) -> Bool {
-  @is_fair()
+// Until it's rounded, the price also breaks the final tie by last week's, or by the middle, and is
+// the outcome's `unrounded_price`.
+spec fn Outcome.keeps_rules_before_rounding(self, last_price: Price?) -> Bool {
+  @keeps_rules_except_final_tie()
     and is_best(@trade, orders_in(@buys), orders_in(@sells), last_price)
     and @unrounded_price == @trade?.price
 }

@@ -266,7 +266,7 @@ spec fn Outcome.follows(self, book: [Order], removals: [Removal], last_price: Pr
 // What `clear` claims of its outcome.
 spec fn Outcome.clears(self, submitted: [Order], last_price: Price?) -> Bool {
   book = remaining(submitted, @removals)
-  @keeps_rules(last_price)
+  @keeps_rules_before_rounding(last_price)
     and removals_are_due(@removals, submitted, last_price)
     and @serves(book)
     and none_out_of_reach(book)
@@ -280,7 +280,9 @@ proof fn lots_carry_over(listed: [Order], side: Side, book: [Order], price: Pric
 }
 
 proof fn outcome_is_the_end(outcome: Outcome, book: [Order], last_price: Price?) {
-  require outcome.keeps_rules(last_price), outcome.serves(book), none_out_of_reach(book)
+  require outcome.keeps_rules_before_rounding(last_price),
+    outcome.serves(book),
+    none_out_of_reach(book)
   claim outcome.is_end_of(book, last_price)
 
   spec buys = orders_in(outcome.buys)
@@ -390,7 +392,7 @@ proof fn alike_round_alike(
   rounded_b: Outcome,
   step: Step,
 ) {
-  require a.is_fair(), end_alike(a, b)
+  require a.keeps_rules_except_final_tie(), end_alike(a, b)
   require rounded_a.is_rounding_of(a, step), rounded_b.is_rounding_of(b, step)
   claim have_same_trades(rounded_a, rounded_b)
 }
