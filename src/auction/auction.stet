@@ -1,7 +1,7 @@
 // The library's entry point, which clears a sealed auction at one price.
 pub module
 
-part rounding, rules, proofs, idle, swaying
+part clearing, rounding, rules, proofs, idle, swaying
 
 import ./members { find_own_cross, has_own_cross, is_own_cross }
 import ./orders {
@@ -16,8 +16,8 @@ import ./pricing {
 import ./queues { Queue, filter_keeps_order, has_true_times, keeps_time }
 import ./rationing { lots_ahead, ration, share_of }
 import ./reach {
-  OutOfReach, has_none_out_of_reach, has_none_ahead, is_out_of_reach, lots_within_reach,
-  next_out_of_reach, crosses_all_out_of_reach, reaches,
+  OutOfReach, is_next_out_of_reach, has_none_out_of_reach, has_none_ahead, is_out_of_reach,
+  lots_within_reach, next_out_of_reach, crosses_all_out_of_reach, reaches,
 }
 import ./sharing { is_even_handed }
 
@@ -107,7 +107,7 @@ pub fn clear(orders: [Order], last_price: Price?, round_to: Step = 0.01) -> Outc
     fail :own_cross(orders[bid].owner(), orders[bid].id, orders[ask].id)
   }
 
-  outcome = clear_queues(buys, sells, last_price, proof_only(orders))
+  outcome = Clearing { buys, sells, last_price, submitted: proof_only(orders) }.run()
   proof no_order_is_lost(outcome, orders, last_price)
   outcome.rounded(round_to)
 }
@@ -128,134 +128,3 @@ fn repeated_id(orders: [Order]) -> Id? {
 
   none
 }
-
-// Prices and rations again after each removal, until every minimum is met or nothing trades. No
-// price is tried while an order is out of reach.
-// `submitted` is only for the claims, and isn't passed when the program runs.
-fn clear_queues(
-  take buys: Queue,
-  take sells: Queue,
-  last_price: Price?,
-  submitted: ProofOnly<[Order]>,
-) -> Outcome {
-  require buys.side == :buy and sells.side == :sell
-  proved require are_queues_for(buys, sells, submitted)
-  proved require has_true_times(buys, submitted) and has_true_times(sells, submitted)
-  claim none_out_of_reach(remaining(submitted, result.removals))
-  claim result.keeps_rules_before_rounding(last_price)
-  claim result.serves(remaining(submitted, result.removals))
-  claim removals_are_due(result.removals, submitted, last_price)
-
-  var removals = List<Removal>()
-  var removed_by_last_try: Order? = none
-  loop {
-    decreases buys.orders.size + sells.orders.size
-
-    // The removals so far were right, and the queues hold the orders that they left.
-    invariant removals_are_due(removals, submitted, last_price)
-    invariant are_queues_for(buys, sells, remaining(submitted, removals))
-    invariant has_true_times(buys, submitted) and has_true_times(sells, submitted)
-    invariant crosses_all_out_of_reach(removed_by_last_try, buys, sells)
-      and crosses_all_out_of_reach(removed_by_last_try, sells, buys)
-
-    spec earlier = removals
-    spec book = remaining(submitted, removals)
-    if next_out_of_reach(buys, sells, removed_by_last_try) is some(found) {
-      order = if found.side == :buy {
-        proof out_of_reach_is_due(buys, sells, found, submitted, removals, last_price)
-        proof removal_keeps_queues(buys, sells, found.at, book)
-        buys.remove(found.at)
-      } else {
-        proof out_of_reach_is_due(sells, buys, found, submitted, removals, last_price)
-        proof removal_keeps_queues(sells, buys, found.at, book)
-        sells.remove(found.at)
-      }
-
-      removals.push(Removal { price: order.limit, offered: found.lots, order })
-      removed_by_last_try = none
-      proof one_more_removal(earlier, removals[earlier.size], submitted, last_price)
-      continue
-    }
-
-    proof all_are_within_reach(buys, sells, book)
-    trade = best_trade(buys, sells, last_price) else break
-    proof shares_carry_over(buys, book, trade.volume)
-    proof shares_carry_over(sells, book, trade.volume)
-    proof price_carries_over(trade, buys.orders, sells.orders, book, last_price)
-    bought = ration(buys, trade.volume)
-    sold = ration(sells, trade.volume)
-
-    // Only the crowded side has partial fills, so it doesn't matter which side is looked at first.
-    if next_to_remove(buys.orders, bought) is some(at) {
-      proof removal_is_due(buys, bought, at, trade, book, last_price)
-      proof removal_keeps_queues(buys, sells, at, book)
-      removals.push(Removal { order: buys.remove(at), price: trade.price, offered: bought[at] })
-    } else if next_to_remove(sells.orders, sold) is some(at) {
-      proof removal_is_due(sells, sold, at, trade, book, last_price)
-      proof removal_keeps_queues(sells, buys, at, book)
-      removals.push(Removal { order: sells.remove(at), price: trade.price, offered: sold[at] })
-    } else {
-      return Outcome {
-        trade,
-        unrounded_price: trade.price,
-        buys: filled(buys, bought),
-        sells: filled(sells, sold),
-        removals,
-      }
-    }
-
-    removed_by_last_try = removals.last()?.order
-    proof only_the_removed_is_lost(buys, sells, book, removals[earlier.size].order)
-    proof one_more_removal(earlier, removals[earlier.size], submitted, last_price)
-  }
-
-  proof shares_carry_over(buys, remaining(submitted, removals), 0)
-  proof shares_carry_over(sells, remaining(submitted, removals), 0)
-  Outcome {
-    trade: none,
-    unrounded_price: none,
-    buys: unfilled(buys),
-    sells: unfilled(sells),
-    removals,
-  }
-}
-
-// An order that gets nothing isn't short, since it doesn't trade. It stays for the next try.
-fn is_short(order: Order, lots: Lots) -> Bool { 0 < lots < order.minimum }
-
-// Finds the short order with the largest minimum, or the latest of those that tie. Short orders all
-// have the same limit, so their positions in the queue go by time.
-fn next_to_remove(orders: [Order], shares: [Lots]) -> Size? {
-  require shares.size == orders.size
-  claim if result is none {
-    every at, order in orders { not is_short(order, shares[at]) }
-  }
-
-  claim if result is some(found) {
-    found < orders.size and is_short(orders[found], shares[found])
-  }
-
-  claim if result is some(found) {
-    every at, order in orders {
-      if is_short(order, shares[at]) { (order.minimum, at) <= (orders[found].minimum, found) }
-    }
-  }
-
-  var chosen: Size? = none
-  for at, order in orders {
-    if not is_short(order, shares[at]) { continue }
-    if chosen is some(earlier) and orders[earlier].minimum > order.minimum { continue }
-    chosen = at
-  }
-
-  chosen
-}
-
-fn filled(queue: Queue, shares: [Lots]) -> List<Fill> {
-  require shares.size == queue.orders.size
-  claim orders_in(result) == queue.orders and result.map(fill => fill.lots) == shares
-
-  List.filled_by(shares.size, at => Fill { order: queue.orders[at], lots: shares[at] })
-}
-
-fn unfilled(queue: Queue) -> List<Fill> { queue.orders.map(order => Fill { order, lots: 0 }) }

@@ -144,8 +144,8 @@ proof fn removal_is_due(
 
   require are_distinct(orders), lists_side(orders, queue.side, book), none_out_of_reach(book)
   require is_best(trade, on_side(book, :buy), on_side(book, :sell), last_price)
-  require shares.size == orders.size, 0 <= at < orders.size, 0 < shares[at] < orders[at].minimum
-  require every i, order in orders { shares[i] == share_in(book, order, trade.volume) }
+  require are_shares_of(shares, orders, book, trade.volume)
+  require 0 <= at < orders.size, 0 < shares[at] < orders[at].minimum
   require every i, order in orders {
     if 0 < shares[i] < order.minimum { (order.minimum, i) <= (orders[at].minimum, at) }
   }
@@ -234,24 +234,15 @@ proof fn removals_keep_order(submitted: [Order], removals: [Removal], a: Order, 
 }
 
 // The order that's first to go by the queues' times is the first to go from the book.
-proof fn out_of_reach_is_due(
-  own: Queue,
-  other: Queue,
-  found: OutOfReach,
-  submitted: [Order],
-  removals: [Removal],
-  last_price: Price?,
-) {
-  spec book = remaining(submitted, removals)
+proof fn out_of_reach_is_due(clearing: Clearing, found: OutOfReach) {
+  require is_next_out_of_reach(found, clearing.buys, clearing.sells)
 
-  require are_distinct(submitted), own.side != other.side
-  require lists_side(own.orders, own.side, book), lists_side(other.orders, other.side, book)
-  require has_true_times(own, submitted), has_true_times(other, submitted)
-  require found.is_first_in(own, other)
-  require has_none_ahead(other, own, (own.orders[found.at].minimum, own.times[found.at]))
-
+  spec own = clearing.queue(found.side)
+  spec other = clearing.other_queue(found.side)
+  spec book = clearing.book()
   spec gone = own.orders[found.at]
-  claim Removal { order: gone, price: gone.limit, offered: found.lots }.is_due(book, last_price)
+  spec removal = Removal { order: gone, price: gone.limit, offered: found.lots }
+  claim removal.is_due(book, clearing.last_price)
 
   lists_its_side(own.orders, own.side, book, gone)
   reach_carries_over(gone, other, book)
@@ -259,15 +250,15 @@ proof fn out_of_reach_is_due(
   prove every rival in book {
     if is_out_of_reach(rival, book) { goes_first(gone, rival, book) }
   } by {
-    removals_keep_order(submitted, removals, gone, rival)
+    removals_keep_order(clearing.submitted, clearing.removals, gone, rival)
     if rival.side == own.side {
       lists_its_side(own.orders, own.side, book, rival)
       reach_carries_over(rival, other, book)
-      prove goes_first(gone, rival, submitted)
+      prove goes_first(gone, rival, clearing.submitted)
     } else {
       lists_its_side(other.orders, other.side, book, rival)
       reach_carries_over(rival, own, book)
-      prove goes_first(gone, rival, submitted)
+      prove goes_first(gone, rival, clearing.submitted)
     }
   }
 }
@@ -297,6 +288,21 @@ proof fn removal_is_crowded_out(
     partly_filled_is_marginal(book, removal.order, volume)
   } else {
     out_of_reach_is_crowded_out(removal.order, book)
+  }
+}
+
+proof fn due_removal_is_justified(removal: Removal, book: [Order], last_price: Price?) {
+  require removal.is_due(book, last_price)
+  claim removal.is_justified()
+
+  unfold removal.is_due(book, last_price)
+  if none_out_of_reach(book) {
+    spec order = removal.order
+    spec rivals = on_side(book, order.side)
+    partly_filled_is_marginal(book, order, volume_in(book, removal.price))
+    prove if not order.accepts(removal.price) {
+      willing_lots(rivals, removal.price) <= lots_ahead(order, rivals)
+    }
   }
 }
 

@@ -25,17 +25,7 @@ pub fn next_out_of_reach(buys: Queue, sells: Queue, removed: Order?) -> OutOfRea
   require buys.side == :buy and sells.side == :sell
   proved require crosses_all_out_of_reach(removed, buys, sells)
     and crosses_all_out_of_reach(removed, sells, buys)
-  claim if result is none {
-    has_none_out_of_reach(buys, sells) and has_none_out_of_reach(sells, buys)
-  }
-
-  claim if result is some(found) and found.side == :buy {
-    found.is_first_in(buys, sells) and has_none_ahead(sells, buys, urgency(buys, found.at))
-  }
-
-  claim if result is some(found) and found.side == :sell {
-    found.is_first_in(sells, buys) and has_none_ahead(buys, sells, urgency(sells, found.at))
-  }
+  claim is_next_out_of_reach(result, buys, sells)
 
   buy = next_on_side(buys, sells, removed) else return next_on_side(sells, buys, removed)
   sell = next_on_side(sells, buys, removed) else return buy
@@ -77,6 +67,10 @@ fn next_on_side(own: Queue, other: Queue, removed: Order?) -> OutOfReach? {
       }
     }
 
+    // Don't count further for an order that has enough already, or that can't be the first to go.
+    proof count_is_reach(order, other, counted)
+    if lots >= order.minimum { continue }
+    if chosen is some(rival) and urgency(own, rival.at) > urgency(own, at) { continue }
     while lots < order.minimum
         and counted < other.orders.size
         and other.orders[counted].crosses(order) {
@@ -89,7 +83,6 @@ fn next_on_side(own: Queue, other: Queue, removed: Order?) -> OutOfReach? {
 
     proof count_is_reach(order, other, counted)
     if lots == 0 or lots >= order.minimum { continue }
-    if chosen is some(rival) and urgency(own, rival.at) > urgency(own, at) { continue }
     chosen = OutOfReach { side: own.side, at, lots }
   }
 
@@ -97,6 +90,16 @@ fn next_on_side(own: Queue, other: Queue, removed: Order?) -> OutOfReach? {
 }
 
 // The rest are terms and a lemma for the claims above.
+
+// Whether `next` is the most urgent order that's out of reach on either side, or none if none is.
+pub spec fn is_next_out_of_reach(next: OutOfReach?, buys: Queue, sells: Queue) -> Bool {
+  found = next else return has_none_out_of_reach(buys, sells) and has_none_out_of_reach(sells, buys)
+  match found.side {
+    :buy => found.is_first_in(buys, sells) and has_none_ahead(sells, buys, urgency(buys, found.at))
+    :sell =>
+      found.is_first_in(sells, buys) and has_none_ahead(buys, sells, urgency(sells, found.at))
+  }
+}
 
 // Whether `removed` crosses every order in `own` that's out of reach, so that a search can skip the
 // orders that it doesn't cross. If it's none, a search skips nothing, and this always holds.
