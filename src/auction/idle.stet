@@ -6,12 +6,6 @@ spec fn active(book: [Order]) -> [Order] {
   book.filter(order => lots_within_reach(order, book) > 0)
 }
 
-spec fn volume_in(book: [Order], price: Price) -> Int {
-  volume_at(on_side(book, :buy), on_side(book, :sell), price)
-}
-
-spec fn demand_in(book: [Order], price: Price) -> Int { willing_lots(on_side(book, :buy), price) }
-
 spec fn is_tried_at(book: [Order], price: Price, last_price: Price?) -> Bool {
   opaque
   volume_in(book, price) > 0

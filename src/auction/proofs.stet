@@ -29,13 +29,17 @@ proof fn filters_commute(orders: [Order], f: fn(Order) -> Bool, g: fn(Order) -> 
 proof fn dropping_keeps_list(listed: [Order], side: Side, book: [Order], gone: Order) {
   require lists_side(listed, side, book)
 
-  spec rest = listed.filter(order => order != gone)
-  spec own = on_side(book.filter(order => order != gone), side)
+  spec rest = dropping(listed, gone)
+  spec own = on_side(dropping(book, gone), side)
   claim is_permutation(rest, own) and keeps_time(rest, own)
 
   filters_commute(book, order => order != gone, order => order.side == side)
   prove every limit: Price { at_limit(rest, limit) == at_limit(own, limit) } by {
+    filters_commute(listed, order => order != gone, order => order.limit == limit)
     filters_commute(on_side(book, side), order => order != gone, order => order.limit == limit)
+    prove at_limit(rest, limit) == dropping(at_limit(listed, limit), gone)
+    prove at_limit(own, limit) == dropping(at_limit(on_side(book, side), limit), gone)
+    prove at_limit(listed, limit) == at_limit(on_side(book, side), limit)
   }
 }
 
@@ -47,7 +51,7 @@ proof fn removal_keeps_queues(own: Queue, other: Queue, at: Int, book: [Order]) 
   require own.side != other.side, 0 <= at < own.orders.size
 
   spec gone = own.orders[at]
-  spec rest = book.filter(order => order != gone)
+  spec rest = dropping(book, gone)
   claim are_distinct(rest)
   claim lists_side(own.orders.without(at), own.side, rest)
   claim lists_side(other.orders, other.side, rest)
@@ -101,7 +105,7 @@ proof fn partly_filled_side_is_crowded(book: [Order], order: Order, price: Price
 // Orders that are partly filled are all on one side, at one limit. So the two sides are never short
 // at once, and the queue has the short orders by time.
 proof fn partly_filled_are_peers(book: [Order], a: Order, b: Order, price: Price) {
-  spec volume = volume_at(on_side(book, :buy), on_side(book, :sell), price)
+  spec volume = volume_in(book, price)
 
   require is_partly_filled(book, a, volume), is_partly_filled(book, b, volume)
 
@@ -190,13 +194,13 @@ proof fn all_are_within_reach(buys: Queue, sells: Queue, book: [Order]) {
 
 proof fn dropping_keeps_reach(order: Order, book: [Order], gone: Order) {
   claim if not reaches(order, gone) {
-    lots_within_reach(order, book.filter(other => other != gone)) == lots_within_reach(order, book)
+    lots_within_reach(order, dropping(book, gone)) == lots_within_reach(order, book)
   }
 }
 
 // A removal can only put an order out of reach if that order could reach it.
 proof fn only_the_removed_is_lost(buys: Queue, sells: Queue, book: [Order], gone: Order) {
-  spec rest = book.filter(order => order != gone)
+  spec rest = dropping(book, gone)
 
   require buys.side == :buy, sells.side == :sell, are_queues_for(buys, sells, rest)
   require none_out_of_reach(book)
@@ -282,7 +286,7 @@ proof fn removal_is_crowded_out(
   claim is_crowded_out(removals[at].order, book)
 
   spec removal = removals[at]
-  spec volume = volume_at(on_side(book, :buy), on_side(book, :sell), removal.price)
+  spec volume = volume_in(book, removal.price)
   prove removal.is_due(book, last_price)
   if none_out_of_reach(book) {
     partly_filled_is_marginal(book, removal.order, volume)
@@ -321,7 +325,7 @@ proof fn dropping_takes_one(book: [Order], at: Int) {
   require are_distinct(book), 0 <= at < book.size
 
   spec gone = book[at]
-  claim book.filter(order => order != gone) == book.without(at)
+  claim dropping(book, gone) == book.without(at)
 }
 
 proof fn moving_keeps_all(book: [Order], at: Int, removed: [Order], submitted: [Order]) {

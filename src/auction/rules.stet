@@ -95,8 +95,18 @@ internal spec fn Outcome.is_rounding_of(self, cleared: Outcome, step: Step) -> B
 // The book after some removals: the orders that are still in the auction, earliest first.
 spec fn remaining(submitted: [Order], removals: [Removal]) -> [Order] {
   last = removals.last() else return submitted
-  remaining(submitted, removals[..removals.size - 1]).filter(order => order != last.order)
+  dropping(remaining(submitted, removals[..removals.size - 1]), last.order)
 }
+
+spec fn dropping(book: [Order], gone: Order) -> [Order] { book.filter(order => order != gone) }
+
+spec fn volume_in(book: [Order], price: Price) -> Int {
+  volume_at(on_side(book, :buy), on_side(book, :sell), price)
+}
+
+spec fn demand_in(book: [Order], price: Price) -> Int { willing_lots(on_side(book, :buy), price) }
+
+spec fn supply_in(book: [Order], price: Price) -> Int { willing_lots(on_side(book, :sell), price) }
 
 // The lots that an order is due when the book trades some volume.
 spec fn share_in(book: [Order], order: Order, volume: Int) -> Int {
@@ -141,11 +151,9 @@ spec fn goes_first(order: Order, other: Order, book: [Order]) -> Bool {
 // is the one recorded, and it's short. No short order on either side has a larger minimum, and none
 // with the same minimum came later.
 spec fn Removal.is_first_short(self, book: [Order], last_price: Price?) -> Bool {
-  buys = on_side(book, :buy)
-  sells = on_side(book, :sell)
-  volume = volume_at(buys, sells, @price)
+  volume = volume_in(book, @price)
   book.has(@order)
-    and is_best_price(@price, buys, sells, last_price)
+    and is_best_price(@price, on_side(book, :buy), on_side(book, :sell), last_price)
     and @offered == share_in(book, @order, volume)
     and 0 < @offered < @order.minimum
     and every other in book {
@@ -164,8 +172,8 @@ spec fn removals_are_due(removals: [Removal], submitted: [Order], last_price: Pr
 // Whether the other side has too few lots, at an order's own limit, to fill it along with all who
 // offer as good a price. This doesn't depend on how the price or the shares are chosen.
 spec fn is_crowded_out(order: Order, book: [Order]) -> Bool {
-  demand = willing_lots(on_side(book, :buy), order.limit)
-  supply = willing_lots(on_side(book, :sell), order.limit)
+  demand = demand_in(book, order.limit)
+  supply = supply_in(book, order.limit)
   match order.side {
     :buy => demand > supply
     :sell => supply > demand

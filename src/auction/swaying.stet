@@ -15,8 +15,6 @@ spec fn has_all(book: [Order], group: [Order]) -> Bool {
   every order in group { book.has(order) }
 }
 
-spec fn dropping(book: [Order], gone: Order) -> [Order] { book.filter(order => order != gone) }
-
 spec fn is_supported(order: Order, book: [Order]) -> Bool {
   lots_within_reach(order, book) >= order.minimum
 }
