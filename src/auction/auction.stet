@@ -3,6 +3,10 @@ pub module
 
 part clearing, rounding, rules, proofs, idle, swaying
 
+import ./lemmas/filters {
+  filter_is_part, filter_keeps_order, filter_keeps_peers, filters_commute, has_all, is_part_of,
+  part_keeps_order, same_orders_same_part,
+}
 import ./members { find_own_cross, has_own_cross, is_own_cross }
 import ./orders {
   Id, Lots, Money, Order, Price, Side, Step, are_distinct, at_limit, on_side, total_lots,
@@ -13,7 +17,7 @@ import ./pricing {
   is_nearer_multiple, is_nearest_multiple, is_rounded, same_lots_same_price,
   same_trading_same_price, trade_alike, trades_most, volume_at,
 }
-import ./queues { Queue, filter_keeps_order, has_true_times, keeps_time }
+import ./queues { Queue, has_true_times, keeps_time }
 import ./rationing { lots_ahead, ration, share_of }
 import ./reach {
   OutOfReach, is_next_out_of_reach, has_none_out_of_reach, has_none_ahead, is_out_of_reach,

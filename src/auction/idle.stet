@@ -78,14 +78,6 @@ proof fn better_reaches_more(book: [Order], better: Order, worse: Order) {
   claim lots_within_reach(better, book) >= lots_within_reach(worse, book)
 }
 
-proof fn filter_keeps_peers(book: [Order], side: Side, limit: Price, keep: fn(Order) -> Bool) {
-  require every order in book {
-    if order.side == side and order.limit == limit { keep(order) }
-  }
-
-  claim at_limit(on_side(book.filter(keep), side), limit) == at_limit(on_side(book, side), limit)
-}
-
 proof fn idle_keeps_shares(book: [Order], order: Order, price: Price) {
   claim lots_given(active(book), order, price) == lots_given(book, order, price)
 

@@ -22,10 +22,6 @@ proof fn shares_carry_over(queue: Queue, book: [Order], volume: Int) {
   unfold lists_side(queue.orders, queue.side, book)
 }
 
-proof fn filters_commute(orders: [Order], f: fn(Order) -> Bool, g: fn(Order) -> Bool) {
-  claim orders.filter(f).filter(g) == orders.filter(g).filter(f)
-}
-
 proof fn dropping_keeps_list(listed: [Order], side: Side, book: [Order], gone: Order) {
   require lists_side(listed, side, book)
 

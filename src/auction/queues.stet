@@ -1,4 +1,5 @@
 // One side's orders, in the order that they're served.
+import ./lemmas/filters { filter_keeps_distinct, filter_keeps_order, filter_keeps_pairs }
 import ./orders {
   Lots, Order, Price, Quantity, Side, are_distinct, at_limit, on_side, total_lots, willing_lots,
 }
@@ -150,33 +151,7 @@ pub proof fn unwilling_from(queue: Queue, at: Int, price: Price) {
   claim willing_lots(queue.orders, price) <= total_lots(queue.orders[..at])
 }
 
-proof fn filter_keeps_distinct(orders: [Order], keep: fn(Order) -> Bool) {
-  require are_distinct(orders)
-  claim are_distinct(orders.filter(keep))
-}
-
-pub proof fn filter_keeps_order(orders: [Order], a: Order, b: Order, keep: fn(Order) -> Bool) {
-  require keep(a), keep(b)
-  claim appears_before(orders.filter(keep), a, b) == appears_before(orders, a, b)
-}
-
 spec fn time_of(order: Order, submitted: [Order]) -> Int { submitted.find(order) else -1 }
-
-proof fn filter_keeps_pairs(
-  orders: [Order],
-  keep: fn(Order) -> Bool,
-  before: fn(Order, Order) -> Bool,
-) {
-  require every j in 0..orders.size {
-    every i in 0..j {
-      if keep(orders[i]) and keep(orders[j]) {
-        before(orders[i], orders[j]) and not before(orders[j], orders[i])
-      }
-    }
-  }
-
-  claim orders.filter(keep).strictly_sorted(before)
-}
 
 // Both lists have a limit's orders sorted by time, and there's only one way to do that.
 proof fn ties_in_order(listed: [Order], submitted: [Order], limit: Price) {

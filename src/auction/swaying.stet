@@ -5,16 +5,6 @@
 // is idle. So two books with the same core make the same tries, and end with the same trades.
 part of auction
 
-// Whether a book is some of the submitted orders, in the same order.
-spec fn is_part_of(book: [Order], submitted: [Order]) -> Bool {
-  opaque
-  book == submitted.filter(order => book.has(order))
-}
-
-spec fn has_all(book: [Order], group: [Order]) -> Bool {
-  every order in group { book.has(order) }
-}
-
 spec fn is_supported(order: Order, book: [Order]) -> Bool {
   lots_within_reach(order, book) >= order.minimum
 }
@@ -36,25 +26,6 @@ spec fn share_a_core(a: [Order], b: [Order], submitted: [Order]) -> Bool {
     and is_part_of(b, submitted)
     and has_all(a, core(b))
     and has_all(b, core(a))
-}
-
-proof fn filters_combine(
-  orders: [Order],
-  f: fn(Order) -> Bool,
-  g: fn(Order) -> Bool,
-  both: fn(Order) -> Bool,
-) {
-  require every order in orders { both(order) == (f(order) and g(order)) }
-  claim orders.filter(f).filter(g) == orders.filter(both)
-}
-
-proof fn filter_is_part(book: [Order], submitted: [Order], keep: fn(Order) -> Bool) {
-  require is_part_of(book, submitted)
-  claim is_part_of(book.filter(keep), submitted)
-
-  spec kept = book.filter(keep)
-  unfold is_part_of(book, submitted)
-  filters_combine(submitted, order => book.has(order), keep, order => kept.has(order))
 }
 
 proof fn supported_is_part(book: [Order], submitted: [Order]) {
@@ -161,15 +132,6 @@ proof fn active_is_core(book: [Order], submitted: [Order]) {
   }
 
   same_orders_same_part(active(book), core(book), submitted)
-}
-
-proof fn same_orders_same_part(a: [Order], b: [Order], submitted: [Order]) {
-  require is_part_of(a, submitted), is_part_of(b, submitted), has_all(a, b), has_all(b, a)
-  claim a == b
-
-  unfold is_part_of(a, submitted)
-  unfold is_part_of(b, submitted)
-  filter_same(submitted, order => a.has(order), order => b.has(order))
 }
 
 proof fn same_core_same_active(a: [Order], b: [Order], submitted: [Order]) {
@@ -366,14 +328,6 @@ proof fn same_try_same_removal(
   prove goes_first(gone, rival.order, a) and goes_first(rival.order, gone, b)
   part_keeps_order(a, submitted, rival.order, gone)
   part_keeps_order(b, submitted, rival.order, gone)
-}
-
-proof fn part_keeps_order(book: [Order], submitted: [Order], a: Order, b: Order) {
-  require is_part_of(book, submitted), book.has(a), book.has(b)
-  claim appears_before(book, a, b) == appears_before(submitted, a, b)
-
-  unfold is_part_of(book, submitted)
-  filter_keeps_order(submitted, a, b, order => book.has(order))
 }
 
 // Whether two outcomes have the same trades, and would allow the same prices in rounding.
