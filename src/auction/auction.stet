@@ -1,7 +1,8 @@
 // The library's entry point, which clears a sealed auction at one price.
 pub module
 
-part clearing, rounding, rules, proofs, idle, swaying
+part clearing, rounding, rules
+part lemmas/carrying_over, lemmas/removals, lemmas/outcomes, lemmas/idle, lemmas/swaying
 
 import ./lemmas/filters {
   filter_is_part, filter_keeps_order, filter_keeps_peers, filters_commute, has_all, is_part_of,

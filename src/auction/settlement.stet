@@ -1,7 +1,7 @@
 // Settles a week: clears its auction, and works out who delivers what to whom.
 pub module
 
-part settlement_proofs
+part lemmas/deliveries
 
 import sorted
 import ./amounts { Amount }

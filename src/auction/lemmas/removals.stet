@@ -1,25 +1,12 @@
-// Lemmas that carry what's proved of the queues over to the book, which the rules are about.
+// Lemmas that each removal is the one that the rules call for, and leaves the queues in step with
+// the book.
 part of auction
 
-spec fn are_queues_for(buys: Queue, sells: Queue, book: [Order]) -> Bool {
-  are_distinct(book)
-    and lists_side(buys.orders, :buy, book)
-    and lists_side(sells.orders, :sell, book)
-}
+proof fn dropping_takes_one(book: [Order], at: Int) {
+  require are_distinct(book), 0 <= at < book.size
 
-// An order's share is the same whether it's worked out from its queue or from the book.
-proof fn shares_carry_over(queue: Queue, book: [Order], volume: Int) {
-  require are_distinct(book), lists_side(queue.orders, queue.side, book)
-  claim are_distinct(queue.orders)
-  claim every order in queue.orders {
-    share_of(order, queue.orders, volume) == share_in(book, order, volume)
-  }
-
-  claim if volume == 0 {
-    every order in queue.orders { share_in(book, order, volume) == 0 }
-  }
-
-  unfold lists_side(queue.orders, queue.side, book)
+  spec gone = book[at]
+  claim dropping(book, gone) == book.without(at)
 }
 
 proof fn dropping_keeps_list(listed: [Order], side: Side, book: [Order], gone: Order) {
@@ -56,21 +43,6 @@ proof fn removal_keeps_queues(own: Queue, other: Queue, at: Int, book: [Order]) 
   dropping_keeps_list(own.orders, own.side, book, gone)
   dropping_keeps_list(other.orders, other.side, book, gone)
   dropping_takes_one(own.orders, at)
-}
-
-proof fn price_carries_over(
-  trade: Trade,
-  buys: [Order],
-  sells: [Order],
-  book: [Order],
-  last_price: Price?,
-) {
-  require lists_side(buys, :buy, book),
-    lists_side(sells, :sell, book),
-    is_best(trade, buys, sells, last_price)
-  claim is_best(trade, on_side(book, :buy), on_side(book, :sell), last_price)
-
-  same_lots_same_price(trade, buys, sells, on_side(book, :buy), on_side(book, :sell), last_price)
 }
 
 spec fn is_partly_filled(book: [Order], order: Order, volume: Int) -> Bool {
@@ -117,20 +89,6 @@ proof fn partly_filled_are_peers(book: [Order], a: Order, b: Order, price: Price
   prove if b.beats(a) { willing_lots(rivals, b.limit) <= lots_ahead(a, rivals) }
 }
 
-proof fn peers_are_listed_by_time(listed: [Order], book: [Order], a: Order, b: Order) {
-  require lists_side(listed, a.side, book), a.side == b.side, a.limit == b.limit
-  claim appears_before(listed, a, b) == appears_before(book, a, b)
-
-  spec side = a.side
-  spec limit = a.limit
-  filter_keeps_order(on_side(book, side), a, b, order => order.limit == limit)
-}
-
-proof fn lists_its_side(listed: [Order], side: Side, book: [Order], order: Order) {
-  require lists_side(listed, side, book)
-  claim listed.has(order) == (book.has(order) and order.side == side)
-}
-
 // The order that's first to go from its own queue is the first to go from the whole book.
 proof fn removal_is_due(
   queue: Queue,
@@ -160,31 +118,6 @@ proof fn removal_is_due(
     partly_filled_are_peers(book, gone, other, trade.price)
     lists_its_side(orders, queue.side, book, other)
     peers_are_listed_by_time(orders, book, gone, other)
-  }
-}
-
-// The lots within an order's reach are the same in the other queue as in the book.
-proof fn reach_carries_over(order: Order, other: Queue, book: [Order]) {
-  require lists_side(other.orders, other.side, book), order.side != other.side
-  claim lots_within_reach(order, other.orders) == lots_within_reach(order, book)
-
-  unfold lists_side(other.orders, other.side, book)
-  prove lots_within_reach(order, on_side(book, other.side)) == lots_within_reach(order, book)
-}
-
-proof fn all_are_within_reach(buys: Queue, sells: Queue, book: [Order]) {
-  require buys.side == :buy, sells.side == :sell, are_queues_for(buys, sells, book)
-  require has_none_out_of_reach(buys, sells), has_none_out_of_reach(sells, buys)
-  claim none_out_of_reach(book)
-
-  prove every order in book { not is_out_of_reach(order, book) } by {
-    lists_its_side(buys.orders, :buy, book, order)
-    lists_its_side(sells.orders, :sell, book, order)
-    if order.side == :buy {
-      reach_carries_over(order, sells, book)
-    } else {
-      reach_carries_over(order, buys, book)
-    }
   }
 }
 
@@ -315,66 +248,4 @@ proof fn one_more_removal(
   require removals_are_due(removals, submitted, last_price),
     next.is_due(remaining(submitted, removals), last_price)
   claim removals_are_due(removals + [next], submitted, last_price)
-}
-
-proof fn dropping_takes_one(book: [Order], at: Int) {
-  require are_distinct(book), 0 <= at < book.size
-
-  spec gone = book[at]
-  claim dropping(book, gone) == book.without(at)
-}
-
-proof fn moving_keeps_all(book: [Order], at: Int, removed: [Order], submitted: [Order]) {
-  require 0 <= at < book.size, is_permutation(book + removed, submitted)
-  claim is_permutation(book.without(at) + (removed + [book[at]]), submitted)
-}
-
-// Each removal moves exactly one order out of the book.
-proof fn removals_are_the_rest(removals: [Removal], submitted: [Order], last_price: Price?) {
-  require are_distinct(submitted), removals_are_due(removals, submitted, last_price)
-  claim are_distinct(remaining(submitted, removals))
-  claim is_permutation(
-    remaining(submitted, removals) + removals.map(removal => removal.order),
-    submitted,
-  )
-
-  if removals.last() is some(last) {
-    spec earlier = removals[..removals.size - 1]
-    spec book = remaining(submitted, earlier)
-    unfold removals_are_due(removals, submitted, last_price)
-    prove every at in 0..=earlier.size { earlier[..at] == removals[..at] }
-    unfold removals_are_due(earlier, submitted, last_price)
-    removals_are_the_rest(earlier, submitted, last_price)
-    prove last.is_due(book, last_price)
-    prove book.has(last.order) by { unfold last.is_due(book, last_price) }
-    if book.find(last.order) is some(at) {
-      dropping_takes_one(book, at)
-      moving_keeps_all(book, at, earlier.map(removal => removal.order), submitted)
-    }
-
-    prove removals.map(removal => removal.order)
-      == earlier.map(removal => removal.order) + [last.order]
-  }
-}
-
-proof fn no_order_is_lost(outcome: Outcome, submitted: [Order], last_price: Price?) {
-  spec book = remaining(submitted, outcome.removals)
-
-  require are_distinct(submitted),
-    removals_are_due(outcome.removals, submitted, last_price),
-    outcome.serves(book)
-
-  claim is_permutation(outcome.all_orders(), submitted)
-
-  removals_are_the_rest(outcome.removals, submitted, last_price)
-}
-
-// A bid and an ask that both trade both accept the price, so they cross.
-proof fn no_cross_keeps_apart(outcome: Outcome, submitted: [Order]) {
-  require outcome.keeps_rules_except_final_tie(), is_permutation(outcome.all_orders(), submitted)
-  require not has_own_cross(submitted)
-  claim outcome.keeps_members_apart()
-
-  prove every fill in outcome.buys { submitted.has(fill.order) }
-  prove every fill in outcome.sells { submitted.has(fill.order) }
 }

@@ -232,13 +232,6 @@ spec fn Outcome.clears(self, submitted: [Order], last_price: Price?) -> Bool {
     and none_out_of_reach(book)
 }
 
-proof fn lots_carry_over(listed: [Order], side: Side, book: [Order], price: Price) {
-  require lists_side(listed, side, book)
-  claim willing_lots(listed, price) == willing_lots(on_side(book, side), price)
-
-  unfold lists_side(listed, side, book)
-}
-
 proof fn outcome_is_the_end(outcome: Outcome, book: [Order], last_price: Price?) {
   require outcome.keeps_rules_before_rounding(last_price),
     outcome.serves(book),
