@@ -14,15 +14,14 @@ import ./orders {
   willing_lots,
 }
 import ./pricing {
-  are_as_good, best_price_is_unique, best_trade, is_best, is_best_price, is_multiple,
-  is_nearer_multiple, is_nearest_multiple, is_rounded, same_lots_same_price,
-  same_trading_same_price, trade_alike, trades_most, volume_at,
+  best_price_is_unique, best_trade, distance, is_best, is_best_price, leftover_demand,
+  same_lots_same_price, same_trading_same_price, trade_alike, trades_most, volume_at,
 }
 import ./queues { Queue, has_true_times, keeps_time }
 import ./rationing { lots_ahead, ration, share_of }
 import ./reach {
-  OutOfReach, is_next_out_of_reach, has_none_out_of_reach, has_none_ahead, is_out_of_reach,
-  lots_within_reach, next_out_of_reach, crosses_all_out_of_reach, reaches,
+  OutOfReach, crosses_all_out_of_reach, has_none_out_of_reach, is_next_out_of_reach,
+  is_out_of_reach, lots_within_reach, next_out_of_reach, reaches,
 }
 import ./sharing { is_even_handed }
 

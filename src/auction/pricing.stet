@@ -1,5 +1,5 @@
 // Chooses the one price at which everybody trades.
-import ./orders { Lots, Money, Order, Price, Quantity, Step, on_side, total_lots, willing_lots }
+import ./orders { Lots, Money, Order, Price, Quantity, on_side, total_lots, willing_lots }
 import ./queues { Queue, unwilling_from, willing_through }
 
 // A price, and the number of lots that change hands at it.
@@ -13,11 +13,11 @@ pub spec fn volume_at(buys: [Order], sells: [Order], price: Price) -> Int {
 }
 
 // The lots that buyers want at a price, and wouldn't get.
-spec fn leftover_demand(buys: [Order], sells: [Order], price: Price) -> Int {
+pub spec fn leftover_demand(buys: [Order], sells: [Order], price: Price) -> Int {
   willing_lots(buys, price) - volume_at(buys, sells, price)
 }
 
-spec fn distance(price: Price, last_price: Price?) -> Int {
+pub spec fn distance(price: Price, last_price: Price?) -> Int {
   if last_price is some(last) { max(price.units - last.units, last.units - price.units) } else { 0 }
 }
 
@@ -76,47 +76,6 @@ pub spec fn trades_most(trade: Trade?, buys: [Order], sells: [Order]) -> Bool {
   chosen = trade else return every price: Price { volume_at(buys, sells, price) == 0 }
   chosen.volume == volume_at(buys, sells, chosen.price)
     and every other: Price { not is_better(other, chosen.price, buys, sells, none) }
-}
-
-// Whether two prices trade as much as each other, and leave as much demand.
-pub spec fn are_as_good(a: Price, b: Price, buys: [Order], sells: [Order]) -> Bool {
-  volume_at(buys, sells, a) == volume_at(buys, sells, b)
-    and leftover_demand(buys, sells, a) == leftover_demand(buys, sells, b)
-}
-
-pub spec fn is_multiple(price: Price, step: Step) -> Bool { price.units % step.units == 0 }
-
-// Whether a price is the nearest multiple of all, or the lower of two that are as near. The others
-// are in cents, to take in those that are too large to be a price.
-pub spec fn is_nearest_multiple(price: Price, cleared: Price, step: Step) -> Bool {
-  is_multiple(price, step) and every cents in 0..=cleared.units + step.units {
-    not is_nearer_multiple(cents, price, cleared, step)
-  }
-}
-
-pub spec fn is_nearer_multiple(cents: Int, price: Price, cleared: Price, step: Step) -> Bool {
-  cents % step.units == 0
-    and (max(cents - cleared.units, cleared.units - cents), cents)
-      < (distance(price, cleared), price.units)
-}
-
-// Whether a price is the nearest multiple that's as good as the cleared price, or the lower of two
-// that are as near. It's the cleared price itself if no multiple is as good.
-pub spec fn is_rounded(
-  price: Price,
-  cleared: Price,
-  step: Step,
-  buys: [Order],
-  sells: [Order],
-) -> Bool {
-  are_as_good(price, cleared, buys, sells)
-    and (is_multiple(price, step) or price == cleared)
-    and every other: Price {
-      if is_multiple(other, step) and are_as_good(other, cleared, buys, sells) {
-        is_multiple(price, step)
-          and (distance(price, cleared), price) <= (distance(other, cleared), other)
-      }
-    }
 }
 
 // Chooses among all prices in whole cents, and not just the limits. Minimums play no part here.

@@ -77,21 +77,6 @@ spec fn Outcome.keeps_rules_before_rounding(self, last_price: Price?) -> Bool {
     and @unrounded_price == @trade?.price
 }
 
-// The price is rounded, and nothing else differs.
-internal spec fn Outcome.is_rounding_of(self, cleared: Outcome, step: Step) -> Bool {
-  @buys == cleared.buys
-    and @sells == cleared.sells
-    and @removals == cleared.removals
-    and @unrounded_price == cleared.unrounded_price
-    and if cleared.trade is some(before) {
-      @trade is some(after)
-        and after.volume == before.volume
-        and is_rounded(after.price, before.price, step, orders_in(@buys), orders_in(@sells))
-    } else {
-      @trade is none
-    }
-}
-
 // The book after some removals: the orders that are still in the auction, earliest first.
 spec fn remaining(submitted: [Order], removals: [Removal]) -> [Order] {
   last = removals.last() else return submitted
