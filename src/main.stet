@@ -5,7 +5,7 @@ import auction { Outcome }
 import cli
 import io
 import system
-import auction/orders { Order, Price, Step }
+import auction/orders { Order, Price, Step, no_step }
 import auction/settlement { Settlement }
 import auction/statements { Statement }
 import ./accounts
@@ -17,7 +17,7 @@ import ./report
 data Options {
   file: cli.File?,
   last_price: Price?,        // last week's price, which breaks the final tie
-  round_to: Step = 0.01,     // round the price to a multiple of this, if the orders' limits allow
+  round_to: Step = no_step,  // round the price to a multiple of this, if the orders' limits allow
   deliveries: Bool = false,  // print who delivers what to whom, as CSV, in place of the report
   statement: Text?,          // print a page to send to this member, in place of the report
 }

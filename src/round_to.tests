@@ -166,6 +166,12 @@ test "a step of 0.01 changes no answer" with scenarios {
   })
 }
 
+test "the help gives the default step as a price" with scenarios {
+  with_tool(() => {
+    expect run_command("--help").stdout.contains("(0.01 by default)")
+  })
+}
+
 test "a step that isn't a price of at least 0.01 ends with 2, and no output" with scenarios {
   input = "{headers.with_minimum}Ann,buy,10,12.00,\nMill,sell,10,11.47,\n"
   with_tool(() => {

@@ -10,7 +10,7 @@ import ./lemmas/filters {
 }
 import ./members { find_own_cross, has_own_cross, is_own_cross }
 import ./orders {
-  Id, Lots, Money, Order, Price, Side, Step, are_distinct, at_limit, on_side, total_lots,
+  Id, Lots, Money, Order, Price, Side, Step, are_distinct, at_limit, no_step, on_side, total_lots,
   willing_lots,
 }
 import ./pricing {
@@ -63,7 +63,8 @@ Refusal is Shown {
 // Clears the auction. List the orders as they were submitted, with the earliest first.
 // The price is then rounded to the nearest multiple of `round_to` that trades as much and leaves as
 // little demand, so it never passes a trader's limit. If there's none, it isn't rounded.
-pub fn clear(orders: [Order], last_price: Price?, round_to: Step = 0.01) -> Outcome fails Refusal {
+pub fn clear(orders: [Order], last_price: Price?, round_to: Step = no_step) -> Outcome
+    fails Refusal {
   claim terminates
   claim never panics
   claim fails == (is_malformed(orders) or has_own_cross(orders))
@@ -76,7 +77,7 @@ pub fn clear(orders: [Order], last_price: Price?, round_to: Step = 0.01) -> Outc
   }
 
   claim if succeeds { result.keeps_rules_except_final_tie() }
-  claim if succeeds and round_to == 0.01 { result.keeps_rules_before_rounding(last_price) }
+  claim if succeeds and round_to == no_step { result.keeps_rules_before_rounding(last_price) }
 
   // No member trades with itself, or both buys and sells.
   claim if succeeds { result.keeps_members_apart() } by { no_cross_keeps_apart(result, orders) }

@@ -9,6 +9,9 @@ pub type Quantity = Int where it >= 1, "must be at least 1"
 pub type Id = Text where not it.is_blank(), "can't be blank"
 pub type Side = buy | sell
 
+// Every price is a multiple of a cent, so this step rounds nothing.
+pub const no_step: Step = 0.01
+
 // A sealed order. Its limit is the most that a buyer will pay for one lot, or the least that a
 // seller will take. Its minimum is the smallest fill that it accepts, apart from none at all.
 pub data Order {

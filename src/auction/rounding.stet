@@ -6,7 +6,7 @@ part of auction
 fn Outcome.rounded(take self, step: Step) -> Outcome {
   proved require @keeps_rules_except_final_tie()
   claim result.is_rounding_of(old self, step) and result.keeps_rules_except_final_tie()
-  claim if step == 0.01 { result == old self }
+  claim if step == no_step { result == old self }
 
   trade = @trade else return self
   excess = Money.units(trade.price.units % step.units)

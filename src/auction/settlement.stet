@@ -7,7 +7,7 @@ import sorted
 import ./amounts { Amount }
 import ./auction { Fill, Outcome, Refusal, has_repeated_id, is_malformed, orders_in }
 import ./members { has_own_cross }
-import ./orders { Id, Lots, Order, Price, Quantity, Side, Step }
+import ./orders { Id, Lots, Order, Price, Quantity, Side, Step, no_step }
 import ./pairing { pair_up }
 
 // `lines` has every order, earliest first, and `deliveries` is in the order that they were paired.
@@ -68,7 +68,7 @@ pub fn Delivery.amount(self) -> Amount {
 }
 
 // Takes what `auction.clear` does, and refuses the same orders.
-pub fn Settlement.of(orders: [Order], last_price: Price?, round_to: Step = 0.01) -> Settlement
+pub fn Settlement.of(orders: [Order], last_price: Price?, round_to: Step = no_step) -> Settlement
     fails Refusal {
   claim terminates
   claim never panics except [sorted.SortedMap.count_one_more]  // That takes 2^48 members.
