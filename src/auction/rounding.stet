@@ -1,26 +1,29 @@
 // Rounds the price of an auction that has cleared, and changes nothing else.
 part of auction
 
-// Moves the price to the nearest multiple of the step that's allowed, or the lower of two that are
-// as near. If no multiple is allowed, it stays.
 fn Outcome.rounded(take self, step: Step) -> Outcome {
   proved require @keeps_rules_except_final_tie()
   claim result.is_rounding_of(old self, step) and result.keeps_rules_except_final_tie()
   claim if step == no_step { result == old self }
 
   trade = @trade else return self
-  excess = Money.units(trade.price.units % step.units)
-  if excess == 0 { return self }
+  price = @rounded_price(trade.price, step)
+  Outcome { ..self, trade: Trade { ..trade, price } }
+}
+
+// Returns the nearest multiple of the step that's allowed, or the lower of two that are as near. If
+// no multiple is allowed, it returns the cleared price.
+fn Outcome.rounded_price(self, cleared: Price, step: Step) -> Price {
+  proved require @keeps_rules_except_final_tie() and @trade?.price == cleared
+  claim is_rounded(result, cleared, step, orders_in(@buys), orders_in(@sells))
+
+  Multiples { nearer, further } = Multiples.around(cleared, step)
+  if nearer == cleared { return cleared }
 
   // The prices that are allowed have no gaps, so only the two neighbors need trying.
-  below: Price = trade.price - excess
-  var price = trade.price
-  if @allows_move(trade.price, below) { price = below }
-  if below.checked_add(step) is some(above) and @allows_move(trade.price, above) {
-    if price != below or step - excess < excess { price = above }
-  }
-
-  Outcome { ..self, trade: Trade { ..trade, price } }
+  if nearer is some(price) and @allows_move(cleared, price) { return price }
+  if further is some(price) and @allows_move(cleared, price) { return price }
+  cleared
 }
 
 // Whether something traded at a price other than the multiple that's nearest to the unrounded one,
@@ -33,17 +36,28 @@ pub fn Outcome.misses_nearest_multiple(self, step: Step) -> Bool {
       and not is_nearest_multiple(made.price, cleared, step))
 
   (some(trade), some(unrounded)) = (@trade, @unrounded_price) else return false
-  excess = Money.units(unrounded.units % step.units)
-  due_move = if excess <= step - excess { -excess } else { step - excess }
+  proof only_the_nearer_is_nearest(trade.price, unrounded, step)
+  Multiples.around(unrounded, step).nearer != trade.price
+}
 
-  // Any other multiple loses to the one that this move reaches.
-  spec nearest = unrounded.units + due_move.units
-  prove nearest % step.units == 0
-  prove if is_multiple(trade.price, step) and trade.price.units != nearest {
-    is_nearer_multiple(nearest, trade.price, unrounded, step)
+// The two multiples of a step that a price lies between. One that's too large to be a price is
+// none.
+data Multiples { nearer: Price?, further: Price? }
+
+// From halfway, the lower one counts as nearer. A price that's a multiple is its own nearer one.
+fn Multiples.around(price: Price, step: Step) -> Multiples {
+  claim if result.nearer is some(multiple) { is_multiple(multiple, step) }
+  claim if result.further is some(multiple) { is_multiple(multiple, step) }
+
+  excess = Money.units(price.units % step.units)
+  below: Price = price - excess
+  above: Price? = below.checked_add(step)
+  prove below.units % step.units == 0 and (below.units + step.units) % step.units == 0
+  if excess <= step - excess {
+    Multiples { nearer: below, further: above }
+  } else {
+    Multiples { nearer: above, further: below }
   }
-
-  trade.price - unrounded != due_move
 }
 
 // Whether another price would trade as much, and leave as little demand. It has to suit the same
@@ -56,7 +70,7 @@ fn Outcome.allows_move(self, cleared: Price, other: Price) -> Bool {
     and @sells.all(fill => fill.lots == 0 or fill.order.limit <= other)
 }
 
-// The rest are terms for the claims above. They share nothing with the code that they judge.
+// The rest are terms and a lemma for the claims above. The terms call none of the code.
 
 // The price is rounded, and nothing else differs.
 internal spec fn Outcome.is_rounding_of(self, cleared: Outcome, step: Step) -> Bool {
@@ -112,4 +126,17 @@ spec fn is_nearer_multiple(cents: Int, price: Price, cleared: Price, step: Step)
   cents % step.units == 0
     and (max(cents - cleared.units, cleared.units - cents), cents)
       < (distance(price, cleared), price.units)
+}
+
+proof fn only_the_nearer_is_nearest(price: Price, cleared: Price, step: Step) {
+  claim is_nearest_multiple(price, cleared, step)
+    == (Multiples.around(cleared, step).nearer == price)
+
+  // Any other multiple loses to this one, even if it's too large to be a price.
+  spec excess = cleared.units % step.units
+  spec nearest = cleared.units - excess + if 2 * excess <= step.units { 0 } else { step.units }
+  prove nearest % step.units == 0
+  prove if is_multiple(price, step) and price.units != nearest {
+    is_nearer_multiple(nearest, price, cleared, step)
+  }
 }
