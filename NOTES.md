@@ -53,7 +53,7 @@ There are none.
 - The refusal of a member that crosses itself names the earliest such bid, and its member's lowest
   ask, or the earliest of those that tie.
 - Zero is a multiple of every step, so a price can round to 0.00 if the limits allow it.
-- One run is one auction of one material, with any number of orders. Nothing is saved.
+- One run is one auction of one material, with any number of orders.
 
 ### The file
 - One bad row refuses the whole file, since leaving an order out could change everybody's price. So
